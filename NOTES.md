@@ -1,0 +1,20 @@
+# Notes
+
+## Open questions
+The spec is silent on these. Each has the answer that the service gives today.
+
+- **Is a church's weight agreed once, or for each scheme?** Once. It's kept on the church, and the office can change it before a scheme is enacted.
+- **Which successor gets a post or a house?** The one that the scheme names. If it names none, they stay with a parish that continues, or follow a parish whose churches all go to one successor. In a division the service doesn't guess.
+- **When is a post "left without a house"?** A post's house has to belong to the post's parish. A scheme that parts them takes the house from the post and flags it, even if a priest holds the post. That doesn't stop the scheme.
+- **What becomes of a vacant post that has no successor?** It's flagged as having no parish. Its stipend is still funded in full until the office abolishes it.
+- **Do treasurers follow their parish?** No. A dissolved parish's treasurer owes nothing and sees nothing of its successors. The office appoints theirs.
+- **Does a scheme take effect on a date?** No, at once, and nothing is prorated. A stipend is a standing amount in the diocese's one currency, and payments aren't recorded.
+
+## Rules that must always hold
+1. Every priest is paid in full: the contributions to a post add up to its stipend exactly, before and after any scheme.
+2. No parish is billed twice for a post: it appears only once among the post's funders.
+3. No priest or house is stranded: no parish is dissolved while an occupied post or a house lacks a successor.
+4. A successor pays its fair part, by the weights of the churches that it takes, and a parish outside a scheme pays what it did before.
+5. A dissolved parish has nothing and owes nothing.
+6. A scheme takes effect whole or not at all, and only once.
+7. A treasurer sees only their own parish's obligations, and changes nothing.
