@@ -1,0 +1,16 @@
+// The tables, and the rules that the database checks whichever route makes a change.
+import server/db
+import server/idempotency_sql
+
+pub type Migrations {}
+
+// At startup the server runs any of these that it hasn't run before. To change a table, add a step
+// at the end, and never edit one that has run.
+pub Migrations is db.Schema {
+  steps = [
+    // Another app has another id, so neither starts on the other's database.
+    db.app_id("ce63597db9c8c5f8"),
+    idempotency_sql.create_table,
+    db.step("create_parish", "create table parish (id bigserial primary key, name text not null)"),
+  ]
+}
