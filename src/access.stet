@@ -36,8 +36,21 @@ pub Parishes is row_ids.Table {
   fn column() -> row_ids.Column { Parishes.whole().ids_in("id") }
 }
 
+pub type Churches {}
+pub type ChurchId = Id<Churches>
+Churches is tables.Shared { name = "church" }
+
+pub Churches is row_ids.Table {
+  Key = Int
+  fn column() -> row_ids.Column { Churches.whole().ids_in("id") }
+}
+
 // ## What the office reaches
 
 pub fn parishes(office: Office) -> sql.Writable<Parishes, sql.Everyone> {
   Parishes.whole().for_staff(office)
+}
+
+pub fn churches(office: Office) -> sql.Writable<Churches, sql.Everyone> {
+  Churches.whole().for_staff(office)
 }

@@ -12,5 +12,16 @@ pub Migrations is db.Schema {
     db.app_id("ce63597db9c8c5f8"),
     idempotency_sql.create_table,
     db.step("create_parish", "create table parish (id bigserial primary key, name text not null)"),
+    db.step(
+      "create_church",
+      """
+        create table church (
+          id bigserial primary key,
+          parish_id bigint not null references parish,
+          name text not null,
+          weight bigint not null check (weight >= 0));
+        create index church_by_parish on church (parish_id, id)
+        """,
+    ),
   ]
 }

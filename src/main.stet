@@ -9,11 +9,13 @@ import server/config
 import server/db { Db }
 import server/http
 import ./access { Role }
+import ./churches
 import ./database
 import ./parishes
 
 fn add_routes(edit router: http.Router<Text>) {
   parishes.add_routes(edit router)
+  churches.add_routes(edit router)
   router.health("/healthz", () => true)
 }
 

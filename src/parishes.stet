@@ -1,25 +1,51 @@
 // The routes for parishes.
+import error
 import json { Json }
 import sql { Row }
-import server/db { Tx }
+import server/db { Page, Tx }
 import server/http { Created }
 import server/row
 import server/verbs { Verbs }
 import ./access { Office, ParishId }
-import ./fields { Name }
+import ./fields { Name, Paging }
 
-pub fn add_routes(edit router: http.Router<Text>) { router.change("POST /parishes", add_parish) }
+pub fn add_routes(edit router: http.Router<Text>) {
+  router.change("POST /parishes", add_parish)
+  router.read("GET /parishes", list_parishes)
+  router.read("GET /parishes/:id", show_parish)
+  router.change("PATCH /parishes/:id", rename_parish)
+}
 
 pub data Parish is Json, Row { id: ParishId, name: Text }
 
 data ParishDetails is Json { name: Name }
 
 fn add_parish(office: Office, edit tx: Tx, new: ParishDetails) -> Created<Parish> {
-  Created(
-    row.required(
-      tx.execute_one<Parish>(
-        "insert into {access.parishes(office)} (name) values ({new.name}) returning *"
-      )
-    )
-  )
+  Created(row.required(tx.execute_one<Parish>("""
+    insert into {access.parishes(office)} (name) values ({new.name}) returning *
+    """)))
+}
+
+fn list_parishes(office: Office, paging: Paging) -> Page<Parish> {
+  db.page<Parish>(access.parishes(office), "id", paging.page())
+}
+
+fn show_parish(office: Office, id: ParishId) -> Parish {
+  error.found(db.find<Parish>(access.parishes(office), id))
+}
+
+fn rename_parish(office: Office, edit tx: Tx, id: ParishId, details: ParishDetails) -> Parish {
+  error.found(tx.execute_one<Parish>("""
+    update {access.parishes(office)} set name = {details.name} where id = {id} returning *
+    """))
+}
+
+// Fails unless each of these parishes can be given something.
+pub fn require_active(office: Office, edit tx: Tx, ids: [ParishId]) {
+  found = Set.of(tx.all<ParishId>("select id from {access.parishes(office)} where id = any({ids})"))
+  for id in ids {
+    if not found.has(id) {
+      fail error.new(422, "there's no parish {id.value}", code: "unknown_parish")
+    }
+  }
 }

@@ -14,3 +14,16 @@ test "only the office adds a parish, which needs a name" {
     expect with_token("eve", "a-guess").post("/parishes", `{"name":"Barton"}`).status() == 401
   })
 }
+
+test "parishes are renamed, and listed a page at a time" {
+  with_server(() => {
+    (ashby, barton) = (new_parish("Ashby"), new_parish("Barton"))
+    expect office().patch("/parishes/{ashby}", `{"name":"Ashby Magna"}`).status() == 200
+    expect office().get("/parishes/{ashby}").text_at("name") == "Ashby Magna"
+    expect office().get("/parishes/99").status() == 404
+
+    first = office().get("/parishes?limit=1")
+    expect first.int_at("items.size") == 1 and first.int_at("items.0.id") == ashby
+    expect office().get("/parishes?after={first.text_at("next")}").int_at("items.0.id") == barton
+  })
+}

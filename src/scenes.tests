@@ -22,3 +22,8 @@ pub fn office() -> TestClient { with_token("office", admin_token) }
 pub fn new_parish(name: Str) -> Int {
   office().post("/parishes", json.object().put("name", name).finish()).int_at("id")
 }
+
+pub fn new_church(parish: Int, weight: Int) -> Int {
+  body = json.object().put("parish_id", parish).put("name", "St Mary").put("weight", weight)
+  office().post("/churches", body.finish()).int_at("id")
+}
