@@ -45,6 +45,15 @@ pub Churches is row_ids.Table {
   fn column() -> row_ids.Column { Churches.whole().ids_in("id") }
 }
 
+pub type Houses {}
+pub type HouseId = Id<Houses>
+Houses is tables.Shared { name = "house" }
+
+pub Houses is row_ids.Table {
+  Key = Int
+  fn column() -> row_ids.Column { Houses.whole().ids_in("id") }
+}
+
 // ## What the office reaches
 
 pub fn parishes(office: Office) -> sql.Writable<Parishes, sql.Everyone> {
@@ -53,4 +62,8 @@ pub fn parishes(office: Office) -> sql.Writable<Parishes, sql.Everyone> {
 
 pub fn churches(office: Office) -> sql.Writable<Churches, sql.Everyone> {
   Churches.whole().for_staff(office)
+}
+
+pub fn houses(office: Office) -> sql.Writable<Houses, sql.Everyone> {
+  Houses.whole().for_staff(office)
 }

@@ -23,5 +23,15 @@ pub Migrations is db.Schema {
         create index church_by_parish on church (parish_id, id)
         """,
     ),
+    db.step(
+      "create_house",
+      """
+        create table house (
+          id bigserial primary key,
+          parish_id bigint not null references parish,
+          address text not null,
+          unique (parish_id, id))
+        """,
+    ),
   ]
 }

@@ -11,11 +11,13 @@ import server/http
 import ./access { Role }
 import ./churches
 import ./database
+import ./houses
 import ./parishes
 
 fn add_routes(edit router: http.Router<Text>) {
   parishes.add_routes(edit router)
   churches.add_routes(edit router)
+  houses.add_routes(edit router)
   router.health("/healthz", () => true)
 }
 

@@ -27,3 +27,8 @@ pub fn new_church(parish: Int, weight: Int) -> Int {
   body = json.object().put("parish_id", parish).put("name", "St Mary").put("weight", weight)
   office().post("/churches", body.finish()).int_at("id")
 }
+
+pub fn new_house(parish: Int) -> Int {
+  body = json.object().put("parish_id", parish).put("address", "The Vicarage")
+  office().post("/houses", body.finish()).int_at("id")
+}
