@@ -54,6 +54,18 @@ pub Houses is row_ids.Table {
   fn column() -> row_ids.Column { Houses.whole().ids_in("id") }
 }
 
+pub type Posts {}
+pub type PostId = Id<Posts>
+Posts is tables.Shared { name = "post" }
+
+pub Posts is row_ids.Table {
+  Key = Int
+  fn column() -> row_ids.Column { Posts.whole().ids_in("id") }
+}
+
+pub type Contributions {}
+Contributions is tables.Shared { name = "contribution" }
+
 // ## What the office reaches
 
 pub fn parishes(office: Office) -> sql.Writable<Parishes, sql.Everyone> {
@@ -66,4 +78,12 @@ pub fn churches(office: Office) -> sql.Writable<Churches, sql.Everyone> {
 
 pub fn houses(office: Office) -> sql.Writable<Houses, sql.Everyone> {
   Houses.whole().for_staff(office)
+}
+
+pub fn posts(office: Office) -> sql.Writable<Posts, sql.Everyone> {
+  Posts.whole().for_staff(office)
+}
+
+pub fn contributions(office: Office) -> sql.Writable<Contributions, sql.Everyone> {
+  Contributions.whole().for_staff(office)
 }

@@ -1,5 +1,6 @@
 // The tables, and the rules that the database checks whichever route makes a change.
 import server/db
+import server/db_rules
 import server/idempotency_sql
 
 pub type Migrations {}
@@ -32,6 +33,36 @@ pub Migrations is db.Schema {
           address text not null,
           unique (parish_id, id))
         """,
+    ),
+    // A scheme moves a post and its house in separate statements, so their key waits for the
+    // commit.
+    db.step(
+      "create_post",
+      """
+        create table post (
+          id bigserial primary key,
+          title text not null,
+          holder text,
+          parish_id bigint references parish,
+          house_id bigint unique,
+          stipend numeric(13, 2) not null,
+          constraint occupied_post_has_parish check (holder is null or parish_id is not null),
+          constraint housed_post_has_parish check (house_id is null or parish_id is not null),
+          constraint house_is_in_parish foreign key (parish_id, house_id)
+            references house (parish_id, id) deferrable initially deferred);
+        create index post_by_parish on post (parish_id, id);
+        create table contribution (
+          post_id bigint not null references post on delete cascade,
+          parish_id bigint not null references parish,
+          amount numeric(13, 2) not null check (amount > 0),
+          primary key (post_id, parish_id));
+        create index contribution_by_parish on contribution (parish_id, post_id)
+        """,
+    ),
+    db_rules.always(
+      "stipend_is_funded_exactly",
+      "post",
+      "stipend = (select coalesce(sum(amount), 0) from contribution where post_id = post.id)",
     ),
   ]
 }

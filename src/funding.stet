@@ -34,7 +34,10 @@ pub fn Funding.of(stipend: Amount, contributions: [Contribution]) -> Funding {
 
   var shares = Map<ParishId, Amount>(), unfunded: Money = stipend
   for at, each in contributions {
-    invariant every parish, _ in shares { any j in 0..at { contributions[j].parish_id == parish } }
+    invariant every parish, _ in shares {
+      any j in 0..at { contributions[j].parish_id == parish }
+    }
+
     if shares.has(each.parish_id) { fail FundingError.repeated_funder(each.parish_id) }
     if each.amount == 0 { fail FundingError.empty_contribution(each.parish_id) }
     if each.amount > unfunded { fail FundingError.wrong_total }

@@ -6,7 +6,7 @@ import server/db { Page, Tx }
 import server/http { Created }
 import server/row
 import server/verbs { Verbs }
-import ./access { HouseId, Office, ParishId }
+import ./access { HouseId, Office, ParishId, PostId }
 import ./fields { InParish, Name, Paging }
 import ./parishes
 
@@ -44,5 +44,13 @@ fn change_address(office: Office, edit tx: Tx, id: HouseId, new: NewAddress) -> 
 }
 
 fn remove_house(office: Office, edit tx: Tx, id: HouseId) {
+  if post_in(office, edit tx, id) is not none {
+    fail error.conflict("a post has that house", "house_taken")
+  }
+
   tx.must_change("delete from {access.houses(office)} where id = {id}")
+}
+
+pub fn post_in(office: Office, edit tx: Tx, id: HouseId) -> PostId? {
+  tx.one<PostId>("select id from {access.posts(office)} where house_id = {id}")
 }

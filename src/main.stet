@@ -13,11 +13,13 @@ import ./churches
 import ./database
 import ./houses
 import ./parishes
+import ./posts
 
 fn add_routes(edit router: http.Router<Text>) {
   parishes.add_routes(edit router)
   churches.add_routes(edit router)
   houses.add_routes(edit router)
+  posts.add_routes(edit router)
   router.health("/healthz", () => true)
 }
 

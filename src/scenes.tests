@@ -5,6 +5,7 @@ import server/db { Schema }
 import server/scenarios { TestClient, as_user }
 import server/test_db
 import ./database
+import ./funding { Money }
 import ./main
 
 const admin_token: Str = "the-admin-token-for-tests"
@@ -32,3 +33,27 @@ pub fn new_house(parish: Int) -> Int {
   body = json.object().put("parish_id", parish).put("address", "The Vicarage")
   office().post("/houses", body.finish()).int_at("id")
 }
+
+// The stipend is the sum of the shares, unless it's given.
+pub data TestPost {
+  parish: Int?,
+  holder: Text? = "Ann Lee",
+  house: Int? = none,
+  shares: List<(Int, Money)> = [],
+  stipend: Money? = none,
+}
+
+data TestShare is json.Json { parish_id: Int, amount: Money }
+
+pub fn TestPost.body(self) -> Text {
+  json.object()
+    .put("title", "Vicar")
+    .put("holder", @holder)
+    .put("parish_id", @parish)
+    .put("house_id", @house)
+    .put("stipend", @stipend else @shares.sum(share => share.1))
+    .put("contributions", @shares.map(((parish_id, amount)) => TestShare { parish_id, amount }))
+    .finish()
+}
+
+pub fn new_post(post: TestPost) -> Int { office().post("/posts", post.body()).int_at("id") }
