@@ -55,3 +55,50 @@ test "an occupied post has a parish, and a post's house is its own and in that p
     expect office().delete("/houses/{house}").text_at("code") == "house_taken"
   })
 }
+
+test "posts that lack a house or a parish are flagged" {
+  with_server(() => {
+    parish = new_parish("Ashby")
+    housed = new_post(TestPost { parish, house: new_house(parish), shares: [(parish, 7)] })
+    unhoused = new_post(TestPost { parish, shares: [(parish, 8)] })
+    _ = new_post(TestPost { parish: none, holder: none })
+
+    flagged = office().get("/posts?flagged=true")
+    expect flagged.int_at("items.size") == 2 and flagged.int_at("items.0.id") == unhoused
+    expect flagged.json_at("items.0.contributions.0.amount") == "8.00"
+    expect flagged.json_at("items.0.flags") == `["no_house"]`
+    expect flagged.json_at("items.1.flags") == `["no_parish","no_house"]`
+
+    settled = office().get("/posts?flagged=false")
+    expect settled.int_at("items.size") == 1 and settled.int_at("items.0.id") == housed
+    expect settled.json_at("items.0.flags") == "[]"
+    expect office().get("/posts?parish_id={parish}").int_at("items.size") == 2
+  })
+}
+
+test "a stipend only changes together with its contributions" {
+  with_server(() => {
+    (parish, _) = (new_parish("Ashby"), new_parish("Barton"))
+    id = new_post(TestPost { parish, house: new_house(parish), shares: [(parish, 100)] })
+    expect office().patch("/posts/{id}", `{"stipend":110}`).text_at("code") == "wrong_total"
+
+    raise = `{"stipend":110,"contributions":[{"parish_id":2,"amount":110}]}`
+    expect office().patch("/posts/{id}", raise).status() == 200
+    post = office().get("/posts/{id}")
+    expect post.json_at("contributions") == `[{"parish_id":2,"amount":110.00}]`
+    expect post.text_at("holder") == "Ann Lee" and post.json_at("flags") == "[]"
+  })
+}
+
+test "a post has to be vacant before it loses its parish or is abolished" {
+  with_server(() => {
+    parish = new_parish("Ashby")
+    id = new_post(TestPost { parish, shares: [(parish, 100)] })
+    expect office().patch("/posts/{id}", `{"parish_id":null}`).text_at("code") == "needs_parish"
+    expect office().delete("/posts/{id}").text_at("code") == "post_occupied"
+
+    expect office().patch("/posts/{id}", `{"holder":null}`).json_at("holder") == "null"
+    expect office().delete("/posts/{id}").status() == 204
+    expect office().get("/posts/{id}").status() == 404
+  })
+}
