@@ -1,8 +1,9 @@
 // Who is calling, and which rows they may reach. A statement can only take a table from one of
 // these functions, so a handler can't reach rows that its caller may not.
 
+import json { Json }
 import keys
-import sql
+import sql { Row }
 import server/auth
 import server/http
 import server/row_ids { Id }
@@ -12,17 +13,28 @@ import server/tables
 
 // In order of rank, since the library knows a role by its number.
 pub type Role = treasurer | office
+pub Role is Json
+pub Role is Row
 
 // A member of the stipend office, who may see and change everything.
 pub type Office = http.Staff<Text>
 
-// The admin's token is a setting, and signs in as the office.
+data TokenOwner is Row { id: Int, role: Role }
+
+// The admin's token is a setting, and signs in as the office. Every other is stored, as its hash.
 pub fn sign_in(request: http.SignInRequest, admin_token: keys.Key) -> auth.SignIn<Text> {
   proof = auth.verify_key("ADMIN_TOKEN", request.bearer(), admin_token) catch e {
     return auth.key_unavailable(e)
   }
 
-  auth.by_proof_lookup(proof, _ => :found("admin", Int(Role.office)))
+  if proof is not none {
+    return auth.by_proof_lookup(proof, _ => :found("admin", Int(Role.office)))
+  }
+
+  auth.by_hash(request.bearer(), hash => {
+    owner = Accounts.whole().find_by_token<TokenOwner>("token_hash", hash) else return :unknown
+    :found("{owner.id}", Int(owner.role))
+  })
 }
 
 // ## Tables
@@ -66,6 +78,15 @@ pub Posts is row_ids.Table {
 pub type Contributions {}
 Contributions is tables.Shared { name = "contribution" }
 
+pub type Accounts {}
+pub type AccountId = Id<Accounts>
+Accounts is tables.Shared { name = "account" }
+
+pub Accounts is row_ids.Table {
+  Key = Int
+  fn column() -> row_ids.Column { Accounts.whole().ids_in("id") }
+}
+
 // ## What the office reaches
 
 pub fn parishes(office: Office) -> sql.Writable<Parishes, sql.Everyone> {
@@ -86,4 +107,8 @@ pub fn posts(office: Office) -> sql.Writable<Posts, sql.Everyone> {
 
 pub fn contributions(office: Office) -> sql.Writable<Contributions, sql.Everyone> {
   Contributions.whole().for_staff(office)
+}
+
+pub fn accounts(office: Office) -> sql.Writable<Accounts, sql.Everyone> {
+  Accounts.whole().for_staff(office)
 }

@@ -64,5 +64,17 @@ pub Migrations is db.Schema {
       "post",
       "stipend = (select coalesce(sum(amount), 0) from contribution where post_id = post.id)",
     ),
+    db.step(
+      "create_account",
+      """
+        create table account (
+          id bigserial primary key,
+          name text not null,
+          role text not null,
+          parish_id bigint references parish,
+          token_hash bytea unique,
+          constraint treasurer_has_parish check ((role = 'treasurer') = (parish_id is not null)))
+        """,
+    ),
   ]
 }

@@ -9,6 +9,7 @@ import server/config
 import server/db { Db }
 import server/http
 import ./access { Role }
+import ./accounts
 import ./churches
 import ./database
 import ./houses
@@ -20,6 +21,7 @@ fn add_routes(edit router: http.Router<Text>) {
   churches.add_routes(edit router)
   houses.add_routes(edit router)
   posts.add_routes(edit router)
+  accounts.add_routes(edit router)
   router.health("/healthz", () => true)
 }
 

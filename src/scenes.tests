@@ -24,6 +24,15 @@ pub fn new_parish(name: Str) -> Int {
   office().post("/parishes", json.object().put("name", name).finish()).int_at("id")
 }
 
+pub fn signed_in(name: Str, account: Int) -> TestClient {
+  with_token(name, office().post("/accounts/{account}/token", "").text_at("token"))
+}
+
+pub fn new_treasurer(name: Str, parish: Int) -> TestClient {
+  body = json.object().put("name", name).put("role", "treasurer").put("parish_id", parish)
+  signed_in(name, office().post("/accounts", body.finish()).int_at("id"))
+}
+
 pub fn new_church(parish: Int, weight: Int) -> Int {
   body = json.object().put("parish_id", parish).put("name", "St Mary").put("weight", weight)
   office().post("/churches", body.finish()).int_at("id")

@@ -1,0 +1,34 @@
+import server/scenarios
+import ./scenes { new_parish, new_treasurer, office, signed_in, with_server }
+
+with scenarios
+
+test "a token works until it's replaced, or its account is removed" {
+  with_server(() => {
+    id = office().post("/accounts", `{"name":"Clerk","role":"office"}`).int_at("id")
+    first = signed_in("clerk", id)
+    expect first.get("/parishes").status() == 200
+
+    second = signed_in("clerk", id)
+    expect first.get("/parishes").status() == 401 and second.get("/parishes").status() == 200
+
+    expect office().delete("/accounts/{id}").status() == 204
+    expect second.get("/parishes").status() == 401
+    expect office().get("/accounts").int_at("items.size") == 0
+  })
+}
+
+test "a treasurer needs a real parish, and can't act as the office" {
+  with_server(() => {
+    treasurer = new_treasurer("tess", new_parish("Ashby"))
+    expect treasurer.get("/posts").status() == 403
+    expect treasurer.post("/accounts", `{"name":"Tess","role":"office"}`).status() == 403
+
+    body = each(
+      `{"name":"Tom","role":"treasurer"}`,
+      `{"name":"Tom","role":"treasurer","parish_id":9}`,
+      `{"name":"Tom","role":"office","parish_id":1}`,
+    )
+    expect office().post("/accounts", body).status() == 422
+  })
+}
