@@ -1,13 +1,17 @@
 // Who is calling, and which rows they may reach. A statement can only take a table from one of
 // these functions, so a handler can't reach rows that its caller may not.
 
+import error
 import json { Json }
 import keys
 import sql { Row }
 import server/auth
+import server/db { Tx }
 import server/http
 import server/row_ids { Id }
 import server/tables
+import server/verbs
+import ./funding { Amount }
 
 // ## Callers
 
@@ -18,6 +22,22 @@ pub Role is Row
 
 // A member of the stipend office, who may see and change everything.
 pub type Office = http.Staff<Text>
+
+// The parish comes from the caller's account, and never from the request.
+pub check Treasurer { parish_id: ParishId }
+
+pub Treasurer is verbs.Caller<Text> {
+  checks = ["treasurer"]
+
+  fn admit(take by: http.SignedIn<Text>, _given: (), edit tx: Tx) -> Treasurer {
+    account_id = by.id.to_int() else fail error.forbidden()  // The admin has no account.
+    parish_id = tx.one<ParishId>("""
+      select parish_id from {Accounts.rows()} where id = {account_id} and parish_id is not null
+      """)
+      else fail error.forbidden()
+    Treasurer { parish_id }
+  }
+}
 
 data TokenOwner is Row { id: Int, role: Role }
 
@@ -111,4 +131,28 @@ pub fn contributions(office: Office) -> sql.Writable<Contributions, sql.Everyone
 
 pub fn accounts(office: Office) -> sql.Writable<Accounts, sql.Everyone> {
   Accounts.whole().for_staff(office)
+}
+
+pub fn obligations_for_office(_: Office, parish_id: ParishId) -> sql.Rows<Obligation> {
+  obligations_of(parish_id)
+}
+
+// ## What a treasurer reaches
+
+pub data Obligation is Json, Row { post_id: PostId, title: Text, amount: Amount }
+
+pub fn own_parish(treasurer: Treasurer) -> sql.Rows<Parishes> {
+  Parishes.rows().where("id = {treasurer.parish_id}").read_only()
+}
+
+pub fn own_obligations(treasurer: Treasurer) -> sql.Rows<Obligation> {
+  obligations_of(treasurer.parish_id)
+}
+
+fn obligations_of(parish_id: ParishId) -> sql.Rows<Obligation> {
+  """
+    select contribution.post_id, post.title, contribution.amount
+    from {Contributions.rows()} join {Posts.rows()} on post.id = contribution.post_id
+    where contribution.parish_id = {parish_id}
+    """
 }

@@ -13,6 +13,7 @@ import ./accounts
 import ./churches
 import ./database
 import ./houses
+import ./obligations
 import ./parishes
 import ./posts
 
@@ -22,6 +23,7 @@ fn add_routes(edit router: http.Router<Text>) {
   houses.add_routes(edit router)
   posts.add_routes(edit router)
   accounts.add_routes(edit router)
+  obligations.add_routes(edit router)
   router.health("/healthz", () => true)
 }
 
