@@ -11,6 +11,7 @@ fn set_up_parish(name: Str) -> Customer {
   parish = new_parish(name)
   _ = new_church(parish, weight: 1)
   neighbor = new_parish("beside {name}")
+  _ = new_post(TestPost { parish, shares: [(parish, 100)] })
   for _ in 0..2 {
     post = TestPost { parish, house: new_house(parish), shares: [(parish, 60), (neighbor, 40)] }
     _ = office().patch("/posts/{new_post(post)}", post.body().replace("Vicar", "Vicar of {name}"))
