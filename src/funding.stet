@@ -2,6 +2,7 @@
 import json { Json }
 import sql { Row }
 import ./access { ParishId }
+import ./division { Division }
 
 pub type Money = Decimal(2)
 
@@ -54,4 +55,104 @@ pub fn Funding.contributions(self) -> List<Contribution> {
   @shares
     .map((parish_id, amount) => Contribution { parish_id, amount })
     .sorted_by(each => each.parish_id.value)
+}
+
+pub spec fn share_in(shares: Map<ParishId, Amount>, parish: ParishId) -> Int {
+  if shares.get(parish) is some(share) { share.units } else { 0 }
+}
+
+spec fn paid_by(parts: [Contribution], parish: ParishId) -> Int {
+  parts.sum(part => if part.parish_id == parish { part.amount.units } else { 0 })
+}
+
+// Whether `parish` takes over any of what `funder` pays.
+pub spec fn inherits(
+  divisions: Map<ParishId, Division>,
+  funder: ParishId,
+  parish: ParishId,
+) -> Bool {
+  division = divisions.get(funder) else return funder == parish
+  division.heirs.any(heir => heir.parish_id == parish)
+}
+
+// Returns the funding once each funder that has a division has passed its share to its heirs. Any
+// other funder keeps its share, and a parish that's given several parts pays their sum.
+pub fn Funding.redistributed(self, divisions: Map<ParishId, Division>) -> Funding {
+  claim result.stipend == @stipend
+
+  claim every parish: ParishId {
+    share_in(result.shares, parish) == @shares.entry_list()
+      .sum(share => paid_by(parts_of(share.key, share.value, divisions), parish))
+  }
+
+  // Nobody pays who doesn't inherit from an earlier funder.
+  claim every parish, _ in result.shares {
+    any funder, _ in @shares { inherits(divisions, funder, parish) }
+  }
+
+  // A parish that neither gives nor is given anything pays what it did.
+  claim every parish: ParishId {
+    if not divisions.has(parish)
+        and every funder, _ in divisions { not inherits(divisions, funder, parish) } {
+      share_in(result.shares, parish) == share_in(@shares, parish)
+    }
+  }
+
+  var shares = Map<ParishId, Amount>()
+  earlier = @shares.entry_list()
+  for at, share in earlier {
+    invariant shares.values().sum(each => each.units) == earlier[..at].sum(each => each.value.units)
+    invariant every parish: ParishId {
+      share_in(shares, parish)
+        == earlier[..at].sum(each => paid_by(parts_of(each.key, each.value, divisions), parish))
+    }
+
+    invariant every parish: ParishId {
+      if not divisions.has(parish)
+          and every funder, _ in divisions { not inherits(divisions, funder, parish) } {
+        share_in(shares, parish)
+          == if earlier[..at].any(each => each.key == parish) {
+            share_in(@shares, parish)
+          } else {
+            0
+          }
+      }
+    }
+
+    add_parts(edit shares, parts_of(share.key, share.value, divisions))
+  }
+
+  Funding { stipend: @stipend, shares }
+}
+
+fn parts_of(
+  funder: ParishId,
+  share: Amount,
+  divisions: Map<ParishId, Division>,
+) -> List<Contribution> {
+  claim result.sum(part => part.amount.units) == share.units
+  claim every part in result { inherits(divisions, funder, part.parish_id) }
+
+  division = divisions.get(funder) else return [Contribution { parish_id: funder, amount: share }]
+  division.split(share)
+}
+
+fn add_parts(edit shares: Map<ParishId, Amount>, parts: [Contribution]) {
+  claim every parish: ParishId {
+    share_in(shares, parish) == share_in(old shares, parish) + paid_by(parts, parish)
+  }
+
+  claim shares.values().sum(share => share.units)
+    == (old shares).values().sum(share => share.units) + parts.sum(part => part.amount.units)
+  claim every parish, _ in shares {
+    (old shares).has(parish) or parts.any(part => part.parish_id == parish)
+  }
+
+  for at, part in parts {
+    invariant every parish: ParishId {
+      share_in(shares, parish) == share_in(old shares, parish) + paid_by(parts[..at], parish)
+    }
+
+    if part.amount > 0 { shares.get_or_insert(part.parish_id, 0) += part.amount }
+  }
 }
