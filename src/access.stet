@@ -107,6 +107,15 @@ pub Accounts is row_ids.Table {
   fn column() -> row_ids.Column { Accounts.whole().ids_in("id") }
 }
 
+pub type Schemes {}
+pub type SchemeId = Id<Schemes>
+Schemes is tables.Shared { name = "scheme" }
+
+pub Schemes is row_ids.Table {
+  Key = Int
+  fn column() -> row_ids.Column { Schemes.whole().ids_in("id") }
+}
+
 // ## What the office reaches
 
 pub fn parishes(office: Office) -> sql.Writable<Parishes, sql.Everyone> {
@@ -135,6 +144,10 @@ pub fn accounts(office: Office) -> sql.Writable<Accounts, sql.Everyone> {
 
 pub fn obligations_for_office(_: Office, parish_id: ParishId) -> sql.Rows<Obligation> {
   obligations_of(parish_id)
+}
+
+pub fn schemes(office: Office) -> sql.Writable<Schemes, sql.Everyone> {
+  Schemes.whole().for_staff(office)
 }
 
 // ## What a treasurer reaches

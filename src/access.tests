@@ -2,20 +2,27 @@ import server/access_test { Customer }
 import server/scenarios
 import server/test_db
 import ./scenes {
-  TestPost, new_church, new_house, new_parish, new_post, new_treasurer, office, with_server,
+  TestPost, TestSuccessor, new_scheme, new_church, new_house, new_parish, new_post, new_treasurer,
+  office, scheme_body, with_server,
 }
 
 with scenarios
 
+// Each request here gives the test a working one to copy.
 fn set_up_parish(name: Str) -> Customer {
-  parish = new_parish(name)
-  _ = new_church(parish, weight: 1)
-  neighbor = new_parish("beside {name}")
-  _ = new_post(TestPost { parish, shares: [(parish, 100)] })
+  (parish, neighbor) = (new_parish(name), new_parish("beside {name}"))
+  church = new_church(parish, weight: 1)
   for _ in 0..2 {
-    post = TestPost { parish, house: new_house(parish), shares: [(parish, 60), (neighbor, 40)] }
-    _ = office().patch("/posts/{new_post(post)}", post.body().replace("Vicar", "Vicar of {name}"))
+    post = TestPost { parish, shares: [(parish, 60), (neighbor, 40)] }
+    housed = TestPost { ..copy post, house: new_house(parish) }
+    _ = office().patch("/posts/{new_post(post)}", housed.body().replace("Vicar", "Vicar of {name}"))
   }
+
+  successors: List<TestSuccessor> = [
+    TestSuccessor { parish_id: parish },
+    TestSuccessor { parish_id: neighbor, churches: [church] },
+  ]
+  _ = office().put("/schemes/{new_scheme([parish], [])}", scheme_body([parish], successors))
 
   _ = office().post("/accounts", `{"name":"Clerk","role":"office"}`)
   treasurer = new_treasurer(name, parish)
@@ -23,7 +30,9 @@ fn set_up_parish(name: Str) -> Customer {
   Customer {
     people: [copy treasurer],
     staff: [office()],
-    staff_only: ["/accounts/*", "/churches/*", "/houses/*", "/parishes/*", "/posts/*"],
+    staff_only: [
+      "/accounts/*", "/churches/*", "/houses/*", "/parishes/*", "/posts/*", "/schemes/*",
+    ],
     refused: [(treasurer, "/* except /obligations /healthz")],
   }
 }

@@ -76,5 +76,9 @@ pub Migrations is db.Schema {
           constraint treasurer_has_parish check ((role = 'treasurer') = (parish_id is not null)))
         """,
     ),
+    db.step(
+      "create_scheme",
+      "create table scheme (id bigserial primary key, title text not null, draft jsonb not null)",
+    ),
   ]
 }

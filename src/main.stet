@@ -16,6 +16,7 @@ import ./houses
 import ./obligations
 import ./parishes
 import ./posts
+import ./schemes
 
 fn add_routes(edit router: http.Router<Text>) {
   parishes.add_routes(edit router)
@@ -24,6 +25,7 @@ fn add_routes(edit router: http.Router<Text>) {
   posts.add_routes(edit router)
   accounts.add_routes(edit router)
   obligations.add_routes(edit router)
+  schemes.add_routes(edit router)
   router.health("/healthz", () => true)
 }
 

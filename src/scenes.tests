@@ -66,3 +66,24 @@ pub fn TestPost.body(self) -> Text {
 }
 
 pub fn new_post(post: TestPost) -> Int { office().post("/posts", post.body()).int_at("id") }
+
+pub data TestSuccessor {
+  parish_id: Int,
+  churches: List<Int> = [],
+  houses: List<Int> = [],
+  posts: List<Int> = [],
+}
+
+pub TestSuccessor is json.Json
+
+pub fn scheme_body(predecessors: List<Int>, successors: List<TestSuccessor>) -> Text {
+  json.object()
+    .put("title", "A pastoral scheme")
+    .put("predecessors", predecessors)
+    .put("successors", successors)
+    .finish()
+}
+
+pub fn new_scheme(predecessors: List<Int>, successors: List<TestSuccessor>) -> Int {
+  office().post("/schemes", scheme_body(predecessors, successors)).int_at("id")
+}

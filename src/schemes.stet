@@ -1,0 +1,77 @@
+// The routes for schemes, which unite and divide parishes.
+import error
+import json { AsText, Json }
+import sql { Row }
+import server/db { Page, Tx }
+import server/http { Created }
+import server/row
+import server/verbs { Verbs }
+import ./access { Office, SchemeId }
+import ./draft { Draft, Predecessors, Successors }
+import ./fields { Name, Paging }
+
+pub fn add_routes(edit router: http.Router<Text>) {
+  router.change("POST /schemes", add_scheme)
+  router.read("GET /schemes", list_schemes)
+  router.read("GET /schemes/:id", show_scheme)
+  router.change("PUT /schemes/:id", redraft)
+  router.change("DELETE /schemes/:id", withdraw)
+}
+
+data Scheme is Row { id: SchemeId, title: Text, draft: AsText<Draft> }
+
+data SchemeReply is Json {
+  id: SchemeId,
+  title: Text,
+  predecessors: Predecessors,
+  successors: Successors,
+}
+
+fn Scheme.reply(self) -> SchemeReply {
+  SchemeReply {
+    id: @id,
+    title: @title,
+    predecessors: @draft.value.predecessors,
+    successors: @draft.value.successors,
+  }
+}
+
+data SchemeDetails is Json { title: Name, predecessors: Predecessors, successors: Successors }
+
+fn SchemeDetails.draft(self) -> AsText<Draft> {
+  AsText(Draft { predecessors: @predecessors, successors: @successors })
+}
+
+// A draft's ids aren't looked up here, since the diocese may change before it's enacted.
+fn add_scheme(office: Office, edit tx: Tx, new: SchemeDetails) -> Created<SchemeReply> {
+  scheme = row.required(tx.execute_one<Scheme>("""
+    insert into {access.schemes(office)} (title, draft) values ({new.title}, {new.draft()})
+    returning *
+    """))
+  Created(scheme.reply())
+}
+
+data SchemeSummary is Json, Row { id: SchemeId, title: Text }
+
+fn list_schemes(office: Office, paging: Paging) -> Page<SchemeSummary> {
+  db.page<SchemeSummary>(access.schemes(office), "id", paging.page())
+}
+
+fn show_scheme(office: Office, id: SchemeId) -> SchemeReply {
+  error.found(db.find<Scheme>(access.schemes(office), id)).reply()
+}
+
+fn redraft(office: Office, edit tx: Tx, id: SchemeId, details: SchemeDetails) -> SchemeReply {
+  scheme = find_draft(office, edit tx, id)
+  changed = Scheme { ..copy scheme, title: details.title, draft: details.draft() }
+  tx.save(access.schemes(office), scheme, changed)
+  changed.reply()
+}
+
+fn withdraw(office: Office, edit tx: Tx, id: SchemeId) {
+  tx.delete(access.schemes(office), find_draft(office, edit tx, id))
+}
+
+fn find_draft(office: Office, edit tx: Tx, id: SchemeId) -> Scheme {
+  error.found(tx.find<Scheme>(access.schemes(office), id))
+}
