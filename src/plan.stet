@@ -1,0 +1,197 @@
+// What enacting a scheme would do, and what stops it. Nothing here touches the database. An enacted
+// scheme's plan is saved as JSON, so a change to its types has to be able to read the old ones.
+import json { Json }
+import ./access { ChurchId, HouseId, ParishId, PostId }
+import ./churches { Church }
+import ./draft { Draft }
+import ./funding { Amount, Contribution, Funding }
+import ./houses { House }
+import ./placement { Flag, Placement }
+import ./succession { Succession, Terms }
+
+pub data Post { id: PostId, is_occupied: Bool, placement: Placement, funding: Funding }
+
+// The part of the diocese that a draft concerns.
+pub data Holdings {
+  active_parishes: Set<ParishId>,  // of those that the draft names
+  churches: List<Church>,          // the predecessors'
+  houses: List<House>,             // the predecessors'
+  posts: List<Post>,               // those that a predecessor has or funds
+}
+
+// `id` is that of the parish, church, house or post that the kind begins with.
+pub data Obstacle { kind: ObstacleKind, id: Int }
+
+pub type ObstacleKind =
+  | parish_not_active
+  | parish_without_weight
+  | church_not_in_scheme
+  | church_without_successor
+  | house_not_in_scheme
+  | house_without_successor
+  | post_not_in_scheme
+  | post_without_successor
+
+// `to` is none if it has no successor.
+pub data ChurchMove { id: ChurchId, from: ParishId, to: ParishId? }
+pub data HouseMove { id: HouseId, from: ParishId, to: ParishId? }
+
+pub data Standing { parish_id: ParishId?, house_id: HouseId?, contributions: List<Contribution> }
+
+// The flags are for what it lacks afterward.
+pub data PostChange {
+  id: PostId,
+  stipend: Amount,
+  before: Standing,
+  after: Standing,
+  flags: List<Flag>,
+}
+
+// It can be enacted only if it has no obstacles.
+pub data Plan {
+  obstacles: List<Obstacle>,
+  dissolved: List<ParishId>,
+  churches: List<ChurchMove>,
+  houses: List<HouseMove>,
+  posts: List<PostChange>,
+}
+
+pub Plan is Json {
+  is_saved = true
+  writes_null = true
+}
+
+pub fn Plan.of(draft: Draft, holdings: Holdings) -> Plan {
+  succession = Succession.of(Terms.of(draft), holdings.churches)
+  var plan = Plan {
+    obstacles: wrong_names(succession.terms, holdings),
+    dissolved: draft.predecessors.filter(parish => succession.terms.dissolves(parish)),
+    churches: holdings.churches.map(church => {
+      ChurchMove {
+        id: church.id,
+        from: church.parish_id,
+        to: succession.terms.church_goes_to(church),
+      }
+    }),
+    houses: holdings.houses.map(house => {
+      HouseMove {
+        id: house.id,
+        from: house.parish_id,
+        to: succession.house_goes_to(house.id, house.parish_id),
+      }
+    }),
+    posts: holdings.posts.map(post => change_of(succession, post)),
+  }
+
+  plan.obstacles += stranded(plan, holdings.posts)
+  plan
+}
+
+fn change_of(succession: Succession, post: Post) -> PostChange {
+  placement = placement_after(succession, post)
+  PostChange {
+    id: post.id,
+    stipend: post.funding.stipend,
+    before: standing(post.placement, post.funding),
+    after: standing(placement, post.funding.redistributed(succession.divisions)),
+    flags: placement.flags(),
+  }
+}
+
+// A post keeps its house only if both end up in the same parish.
+fn placement_after(succession: Succession, post: Post) -> Placement {
+  from = post.placement.parish_id else return post.placement
+  parish_id = succession.post_goes_to(post.id, from)
+    else return Placement { parish_id: none, house_id: none }
+
+  if post.placement.house_id is some(house_id)
+      and succession.house_goes_to(house_id, from) == parish_id {
+    Placement { parish_id, house_id }
+  } else {
+    Placement { parish_id, house_id: none }
+  }
+}
+
+fn standing(placement: Placement, funding: Funding) -> Standing {
+  Standing {
+    parish_id: placement.parish_id,
+    house_id: placement.house_id,
+    contributions: funding.contributions(),
+  }
+}
+
+// ## Obstacles
+
+// Finds what the draft names but has no power over.
+fn wrong_names(terms: Terms, holdings: Holdings) -> List<Obstacle> {
+  churches = Set.of(holdings.churches.map(church => church.id))
+  houses = Set.of(holdings.houses.map(house => house.id))
+  posts = Set.of(
+    holdings.posts
+      .filter(post => post.placement.parish_id is some(parish) and terms.predecessors.has(parish))
+      .map(post => post.id)
+  )
+
+  var found = List<Obstacle>()
+  for id in terms.predecessors.union(terms.successors) {
+    if not holdings.active_parishes.has(id) {
+      found.push(Obstacle { kind: :parish_not_active, id: id.value })
+    }
+  }
+
+  for id, _ in terms.churches {
+    if not churches.has(id) {
+      found.push(Obstacle { kind: :church_not_in_scheme, id: id.value })
+    }
+  }
+
+  for id, _ in terms.houses {
+    if not houses.has(id) {
+      found.push(Obstacle { kind: :house_not_in_scheme, id: id.value })
+    }
+  }
+
+  for id, _ in terms.posts {
+    if not posts.has(id) {
+      found.push(Obstacle { kind: :post_not_in_scheme, id: id.value })
+    }
+  }
+
+  found
+}
+
+// Finds what the plan would leave behind in a dissolved parish. A vacant post doesn't count, since
+// it can be left with no parish.
+fn stranded(plan: Plan, posts: [Post]) -> List<Obstacle> {
+  require posts.size == plan.posts.size
+
+  var found = List<Obstacle>()
+  for church in plan.churches {
+    if church.to is none {
+      found.push(Obstacle { kind: :church_without_successor, id: church.id.value })
+    }
+  }
+
+  for house in plan.houses {
+    if house.to is none {
+      found.push(Obstacle { kind: :house_without_successor, id: house.id.value })
+    }
+  }
+
+  for i, change in plan.posts {
+    if posts[i].is_occupied and change.after.parish_id is none {
+      found.push(Obstacle { kind: :post_without_successor, id: change.id.value })
+    }
+  }
+
+  // A share stays with its parish if there's no weight to divide it by.
+  funders =
+    Set.of(plan.posts.flat_map(change => change.after.contributions.map(each => each.parish_id)))
+  for id in plan.dissolved {
+    if funders.has(id) {
+      found.push(Obstacle { kind: :parish_without_weight, id: id.value })
+    }
+  }
+
+  found
+}
