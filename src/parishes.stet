@@ -40,11 +40,15 @@ fn rename_parish(office: Office, edit tx: Tx, id: ParishId, details: ParishDetai
     """))
 }
 
+pub fn active_among(office: Office, edit tx: Tx, ids: [ParishId]) -> Set<ParishId> {
+  Set.of(tx.all<ParishId>("select id from {access.parishes(office)} where id = any({ids})"))
+}
+
 // Fails unless each of these parishes can be given something.
 pub fn require_active(office: Office, edit tx: Tx, ids: [ParishId]) {
-  found = Set.of(tx.all<ParishId>("select id from {access.parishes(office)} where id = any({ids})"))
+  active = active_among(office, edit tx, ids)
   for id in ids {
-    if not found.has(id) {
+    if not active.has(id) {
       fail error.new(422, "there's no parish {id.value}", code: "unknown_parish")
     }
   }

@@ -9,6 +9,8 @@ import server/verbs { Verbs }
 import ./access { Office, SchemeId }
 import ./draft { Draft, Predecessors, Successors }
 import ./fields { Name, Paging }
+import ./plan { Plan }
+import ./reorganization
 
 pub fn add_routes(edit router: http.Router<Text>) {
   router.change("POST /schemes", add_scheme)
@@ -16,6 +18,7 @@ pub fn add_routes(edit router: http.Router<Text>) {
   router.read("GET /schemes/:id", show_scheme)
   router.change("PUT /schemes/:id", redraft)
   router.change("DELETE /schemes/:id", withdraw)
+  router.query("GET /schemes/:id/plan", show_plan)
 }
 
 data Scheme is Row { id: SchemeId, title: Text, draft: AsText<Draft> }
@@ -70,6 +73,10 @@ fn redraft(office: Office, edit tx: Tx, id: SchemeId, details: SchemeDetails) ->
 
 fn withdraw(office: Office, edit tx: Tx, id: SchemeId) {
   tx.delete(access.schemes(office), find_draft(office, edit tx, id))
+}
+
+fn show_plan(office: Office, edit tx: Tx, id: SchemeId) -> Plan {
+  reorganization.plan_for(office, edit tx, find_draft(office, edit tx, id).draft.value)
 }
 
 fn find_draft(office: Office, edit tx: Tx, id: SchemeId) -> Scheme {

@@ -1,5 +1,8 @@
 import server/scenarios
-import ./scenes { TestSuccessor, new_scheme, office, scheme_body, with_server }
+import ./scenes {
+  TestPost, TestSuccessor, new_church, new_house, new_parish, new_post, new_scheme, office,
+  scheme_body, with_server,
+}
 
 with scenarios
 
@@ -33,5 +36,34 @@ test "a draft needs a predecessor, and can't name anything twice" {
     ] {
       expect office().post("/schemes", body).status() == 400
     }
+  })
+}
+
+test "a draft's plan follows the diocese as it changes, and changes nothing itself" {
+  with_server(() => {
+    (ashby, east, west) = (new_parish("Ashby"), new_parish("East"), new_parish("West"))
+    (large, small) = (new_church(ashby, weight: 3), new_church(ashby, weight: 1))
+    _ = new_post(TestPost { parish: east, shares: [(east, 5)] })
+    funded = new_post(TestPost { parish: east, shares: [(ashby, 100)] })
+    id = new_scheme(
+      [ashby],
+      [
+        TestSuccessor { parish_id: east, churches: [large] },
+        TestSuccessor { parish_id: west, churches: [small] },
+      ],
+    )
+
+    first = office().get("/schemes/{id}/plan")
+    expect first.json_at("obstacles") == "[]" and first.json_at("dissolved") == "[{ashby}]"
+    expect first.int_at("posts.size") == 1 and first.int_at("posts.0.id") == funded
+    expect first.json_at("posts.0.after.contributions")
+      == `[{"parish_id":2,"amount":75.00},{"parish_id":3,"amount":25.00}]`
+
+    _ = office().patch("/churches/{small}", `{"weight":3}`)
+    _ = new_house(ashby)
+    second = office().get("/schemes/{id}/plan")
+    expect second.json_at("obstacles") == `[{"kind":"house_without_successor","id":1}]`
+    expect second.json_at("posts.0.after.contributions.0.amount") == "50.00"
+    expect office().get("/posts/{funded}").int_at("contributions.0.parish_id") == ashby
   })
 }

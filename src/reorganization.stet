@@ -1,0 +1,42 @@
+// Reads what a plan is made from.
+import server/db { Tx }
+import ./access { Office, ParishId }
+import ./churches { Church }
+import ./draft { Draft }
+import ./houses { House }
+import ./parishes
+import ./plan { Holdings, Plan, Post }
+import ./posts { PostRow }
+
+// Returns what the draft would do to the diocese as it is now.
+pub fn plan_for(office: Office, edit tx: Tx, draft: Draft) -> Plan {
+  named = draft.predecessors + draft.successors.map(successor => successor.parish_id)
+  active_parishes = parishes.active_among(office, edit tx, named)
+  churches = tx.all<Church>("""
+    select * from {access.churches(office)} where parish_id = any({draft.predecessors}) order by id
+    """)
+  houses = tx.all<House>("""
+    select * from {access.houses(office)} where parish_id = any({draft.predecessors}) order by id
+    """)
+  posts = posts_of(office, edit tx, draft.predecessors)
+  Plan.of(draft, Holdings { active_parishes, churches, houses, posts })
+}
+
+// Returns the posts that these parishes have or fund.
+fn posts_of(office: Office, edit tx: Tx, ids: [ParishId]) -> List<Post> {
+  rows = tx.all<PostRow>("""
+    select * from {access.posts(office)}
+    where id in (
+      select id from {access.posts(office)} where parish_id = any({ids})
+      union select post_id from {access.contributions(office)} where parish_id = any({ids}))
+    order by id
+    """)
+
+  fundings = posts.read_fundings(office, edit tx, rows)
+  List.filled_by(rows.size, i => Post {
+    id: rows[i].id,
+    is_occupied: rows[i].holder is not none,
+    placement: rows[i].placement(),
+    funding: fundings[i],
+  })
+}
