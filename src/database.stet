@@ -80,5 +80,29 @@ pub Migrations is db.Schema {
       "create_scheme",
       "create table scheme (id bigserial primary key, title text not null, draft jsonb not null)",
     ),
+    db.step(
+      "enact_schemes",
+      """
+        alter table scheme
+          add enacted_at timestamptz,
+          add plan jsonb,
+          add constraint enacted_scheme_has_plan check ((enacted_at is null) = (plan is null));
+        alter table parish add dissolved_by bigint references scheme
+        """,
+    ),
+    db_rules.always(
+      "dissolved_parish_has_nothing",
+      "parish",
+      """
+        dissolved_by is null or not (
+          exists (select 1 from church where parish_id = parish.id)
+          or exists (select 1 from house where parish_id = parish.id)
+          or exists (select 1 from post where parish_id = parish.id)
+          or exists (select 1 from contribution where parish_id = parish.id))
+        """,
+    ),
+    db_rules.on_update("dissolved_parish_is_final", "parish", "old.dissolved_by is null"),
+    db_rules.on_update("enacted_scheme_is_final", "scheme", "old.enacted_at is null"),
+    db_rules.on_delete("enacted_scheme_is_kept", "scheme", "old.enacted_at is null"),
   ]
 }

@@ -1,4 +1,4 @@
-// The routes for parishes.
+// The routes for parishes. Only a scheme dissolves one, and its row then stays as a record.
 import error
 import json { Json }
 import sql { Row }
@@ -6,7 +6,7 @@ import server/db { Page, Tx }
 import server/http { Created }
 import server/row
 import server/verbs { Verbs }
-import ./access { Office, ParishId }
+import ./access { Office, ParishId, SchemeId }
 import ./fields { Name, Paging }
 
 pub fn add_routes(edit router: http.Router<Text>) {
@@ -16,7 +16,8 @@ pub fn add_routes(edit router: http.Router<Text>) {
   router.change("PATCH /parishes/:id", rename_parish)
 }
 
-pub data Parish is Json, Row { id: ParishId, name: Text }
+pub data Parish is Row { id: ParishId, name: Text, dissolved_by: SchemeId? }
+pub Parish is Json { writes_null = true }
 
 data ParishDetails is Json { name: Name }
 
@@ -35,21 +36,27 @@ fn show_parish(office: Office, id: ParishId) -> Parish {
 }
 
 fn rename_parish(office: Office, edit tx: Tx, id: ParishId, details: ParishDetails) -> Parish {
-  error.found(tx.execute_one<Parish>("""
-    update {access.parishes(office)} set name = {details.name} where id = {id} returning *
-    """))
+  parish = error.found(tx.find<Parish>(access.parishes(office), id))
+  if parish.dissolved_by is not none { fail dissolved(id) }
+  renamed = Parish { ..parish, name: details.name }
+  tx.save(access.parishes(office), parish, renamed)
+  renamed
 }
 
 pub fn active_among(office: Office, edit tx: Tx, ids: [ParishId]) -> Set<ParishId> {
-  Set.of(tx.all<ParishId>("select id from {access.parishes(office)} where id = any({ids})"))
+  Set.of(tx.all<ParishId>("""
+    select id from {access.parishes(office)} where id = any({ids}) and dissolved_by is null
+    """))
 }
 
 // Fails unless each of these parishes can be given something.
 pub fn require_active(office: Office, edit tx: Tx, ids: [ParishId]) {
   active = active_among(office, edit tx, ids)
-  for id in ids {
-    if not active.has(id) {
-      fail error.new(422, "there's no parish {id.value}", code: "unknown_parish")
-    }
-  }
+  id = ids.first_where(each => not active.has(each)) else return
+  if tx.find<Parish>(access.parishes(office), id) is not none { fail dissolved(id) }
+  fail error.new(422, "there's no parish {id.value}", code: "unknown_parish")
+}
+
+fn dissolved(id: ParishId) -> error.Error {
+  error.conflict("parish {id.value} has been dissolved", code: "parish_dissolved")
 }

@@ -1,6 +1,6 @@
-// Reads what a plan is made from.
+// Reads what a plan is made from, and writes what it decides.
 import server/db { Tx }
-import ./access { Office, ParishId }
+import ./access { Office, ParishId, SchemeId }
 import ./churches { Church }
 import ./draft { Draft }
 import ./houses { House }
@@ -39,4 +39,37 @@ fn posts_of(office: Office, edit tx: Tx, ids: [ParishId]) -> List<Post> {
     placement: rows[i].placement(),
     funding: fundings[i],
   })
+}
+
+// The plan has to be from this same transaction, so that nothing has changed since it was made.
+pub fn carry_out(office: Office, edit tx: Tx, scheme: SchemeId, plan: Plan) {
+  proved require plan.obstacles.is_empty()
+
+  for church in plan.churches {
+    tx.must_change(
+      "update {access.churches(office)} set parish_id = {church.to} where id = {church.id}"
+    )
+  }
+
+  for house in plan.houses {
+    tx.must_change(
+      "update {access.houses(office)} set parish_id = {house.to} where id = {house.id}"
+    )
+  }
+
+  for post in plan.posts {
+    tx.must_change("""
+      update {access.posts(office)}
+      set parish_id = {post.after.parish_id}, house_id = {post.after.house_id} where id = {post.id}
+      """)
+  }
+
+  posts.replace_contributions(
+    office,
+    edit tx,
+    Map.of(plan.posts, post => (post.id, copy post.after.contributions)),
+  )
+  tx.execute("""
+    update {access.parishes(office)} set dissolved_by = {scheme} where id = any({plan.dissolved})
+    """)
 }

@@ -2,7 +2,7 @@
 // and clock.
 import json
 import server/db { Schema }
-import server/scenarios { TestClient, as_user }
+import server/scenarios { Reply, TestClient, as_user }
 import server/test_db
 import ./database
 import ./funding { Money }
@@ -87,3 +87,5 @@ pub fn scheme_body(predecessors: List<Int>, successors: List<TestSuccessor>) -> 
 pub fn new_scheme(predecessors: List<Int>, successors: List<TestSuccessor>) -> Int {
   office().post("/schemes", scheme_body(predecessors, successors)).int_at("id")
 }
+
+pub fn enact_scheme(id: Int) -> Reply { office().post("/schemes/{id}/enact", "") }

@@ -19,16 +19,20 @@ pub fn add_routes(edit router: http.Router<Text>) {
   router.change("PUT /schemes/:id", redraft)
   router.change("DELETE /schemes/:id", withdraw)
   router.query("GET /schemes/:id/plan", show_plan)
+  router.change("POST /schemes/:id/enact", enact)
 }
 
-data Scheme is Row { id: SchemeId, title: Text, draft: AsText<Draft> }
+data Scheme is Row { id: SchemeId, title: Text, draft: AsText<Draft>, enacted_at: Moment? }
 
-data SchemeReply is Json {
+data SchemeReply {
   id: SchemeId,
   title: Text,
   predecessors: Predecessors,
   successors: Successors,
+  enacted_at: Moment?,
 }
+
+SchemeReply is Json { writes_null = true }
 
 fn Scheme.reply(self) -> SchemeReply {
   SchemeReply {
@@ -36,6 +40,7 @@ fn Scheme.reply(self) -> SchemeReply {
     title: @title,
     predecessors: @draft.value.predecessors,
     successors: @draft.value.successors,
+    enacted_at: @enacted_at,
   }
 }
 
@@ -54,7 +59,8 @@ fn add_scheme(office: Office, edit tx: Tx, new: SchemeDetails) -> Created<Scheme
   Created(scheme.reply())
 }
 
-data SchemeSummary is Json, Row { id: SchemeId, title: Text }
+data SchemeSummary is Row { id: SchemeId, title: Text, enacted_at: Moment? }
+SchemeSummary is Json { writes_null = true }
 
 fn list_schemes(office: Office, paging: Paging) -> Page<SchemeSummary> {
   db.page<SchemeSummary>(access.schemes(office), "id", paging.page())
@@ -75,10 +81,32 @@ fn withdraw(office: Office, edit tx: Tx, id: SchemeId) {
   tx.delete(access.schemes(office), find_draft(office, edit tx, id))
 }
 
+data Planned is Row { id: SchemeId, draft: AsText<Draft>, plan: AsText<Plan>? }
+
+// This is what a draft would do now, or what an enacted scheme did.
 fn show_plan(office: Office, edit tx: Tx, id: SchemeId) -> Plan {
-  reorganization.plan_for(office, edit tx, find_draft(office, edit tx, id).draft.value)
+  scheme = error.found(tx.find<Planned>(access.schemes(office), id))
+  scheme.plan?.value else reorganization.plan_for(office, edit tx, scheme.draft.value)
+}
+
+fn enact(office: Office, edit tx: Tx, id: SchemeId) -> Plan {
+  plan = reorganization.plan_for(office, edit tx, find_draft(office, edit tx, id).draft.value)
+  if not plan.obstacles.is_empty() {
+    fail error.conflict("the scheme has obstacles, which its plan lists", "scheme_blocked")
+  }
+
+  reorganization.carry_out(office, edit tx, id, plan)
+  tx.must_change("""
+    update {access.schemes(office)} set enacted_at = now(), plan = {AsText(plan)} where id = {id}
+    """)
+  plan
 }
 
 fn find_draft(office: Office, edit tx: Tx, id: SchemeId) -> Scheme {
-  error.found(tx.find<Scheme>(access.schemes(office), id))
+  scheme = error.found(tx.find<Scheme>(access.schemes(office), id))
+  if scheme.enacted_at is not none {
+    fail error.conflict("the scheme has been enacted", "scheme_enacted")
+  }
+
+  scheme
 }
