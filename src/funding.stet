@@ -21,12 +21,7 @@ pub type FundingError = repeated_funder(ParishId) | empty_contribution(ParishId)
 
 pub fn Funding.of(stipend: Amount, contributions: [Contribution]) -> Funding {
   claim succeeds
-    == (contributions.sum(each => each.amount.units) == stipend.units
-      and (every each in contributions { each.amount > 0 })
-      and every i in 0..contributions.size {
-        every j in 0..i { contributions[i].parish_id != contributions[j].parish_id }
-      })
-
+    == (pays_exactly(contributions, stipend) and contributions.all(each => each.amount > 0))
   claim if succeeds {
     result.stipend == stipend
       and result.shares.size == contributions.size
@@ -50,8 +45,19 @@ pub fn Funding.of(stipend: Amount, contributions: [Contribution]) -> Funding {
   Funding { stipend, shares }
 }
 
+// The contributions add up to the stipend, and no parish makes two of them.
+pub spec fn pays_exactly(contributions: [Contribution], stipend: Amount) -> Bool {
+  contributions.sum(each => each.amount.units) == stipend.units
+    and every i in 0..contributions.size {
+      every j in 0..i { contributions[i].parish_id != contributions[j].parish_id }
+    }
+}
+
 // In order of parish.
 pub fn Funding.contributions(self) -> List<Contribution> {
+  claim pays_exactly(result, @stipend)
+  claim every each in result { @shares.get(each.parish_id) == each.amount }
+
   @shares
     .map((parish_id, amount) => Contribution { parish_id, amount })
     .sorted_by(each => each.parish_id.value)

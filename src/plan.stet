@@ -61,7 +61,52 @@ pub Plan is Json {
   writes_null = true
 }
 
+pub spec fn Plan.leaves_standing(self, parish: ParishId?) -> Bool {
+  parish is some(id) and not @dissolved.has(id)
+}
+
 pub fn Plan.of(draft: Draft, holdings: Holdings) -> Plan {
+  claim result.churches.size == holdings.churches.size
+    and result.houses.size == holdings.houses.size
+    and result.posts.size == holdings.posts.size
+
+  claim every parish: ParishId {
+    result.dissolved.has(parish)
+      == (draft.predecessors.has(parish) and draft.successors.all(each => each.parish_id != parish))
+  }
+
+  // Every priest is still paid in full, and no parish is billed twice for a post.
+  claim every i, post in holdings.posts {
+    result.posts[i].id == post.id
+      and funding.pays_exactly(result.posts[i].after.contributions, post.funding.stipend)
+  }
+
+  // Unless there's an obstacle, no priest, house or church is stranded.
+  claim every i, post in holdings.posts {
+    if result.obstacles.is_empty() and post.is_occupied {
+      result.leaves_standing(result.posts[i].after.parish_id)
+    }
+  }
+
+  claim every i, house in holdings.houses {
+    if result.obstacles.is_empty() {
+      result.houses[i].id == house.id and result.leaves_standing(result.houses[i].to)
+    }
+  }
+
+  claim every i, church in holdings.churches {
+    if result.obstacles.is_empty() {
+      result.churches[i].id == church.id and result.leaves_standing(result.churches[i].to)
+    }
+  }
+
+  // Nor is a dissolved parish left to pay anything.
+  claim every post in result.posts {
+    every each in post.after.contributions {
+      if result.obstacles.is_empty() { result.leaves_standing(each.parish_id) }
+    }
+  }
+
   succession = Succession.of(Terms.of(draft), holdings.churches)
   var plan = Plan {
     obstacles: wrong_names(succession.terms, holdings),
@@ -88,6 +133,10 @@ pub fn Plan.of(draft: Draft, holdings: Holdings) -> Plan {
 }
 
 fn change_of(succession: Succession, post: Post) -> PostChange {
+  claim result.id == post.id
+  claim funding.pays_exactly(result.after.contributions, post.funding.stipend)
+  claim if result.after.parish_id is some(parish) { not succession.terms.dissolves(parish) }
+
   placement = placement_after(succession, post)
   PostChange {
     id: post.id,
@@ -164,6 +213,23 @@ fn wrong_names(terms: Terms, holdings: Holdings) -> List<Obstacle> {
 // it can be left with no parish.
 fn stranded(plan: Plan, posts: [Post]) -> List<Obstacle> {
   require posts.size == plan.posts.size
+  claim every church in plan.churches {
+    if result.is_empty() { church.to is not none }
+  }
+
+  claim every house in plan.houses {
+    if result.is_empty() { house.to is not none }
+  }
+
+  claim every i, change in plan.posts {
+    if result.is_empty() and posts[i].is_occupied { change.after.parish_id is not none }
+  }
+
+  claim every change in plan.posts {
+    every each in change.after.contributions {
+      if result.is_empty() { not plan.dissolved.has(each.parish_id) }
+    }
+  }
 
   var found = List<Obstacle>()
   for church in plan.churches {

@@ -17,6 +17,11 @@ pub type Terms {
   claim every _, parish in @posts { @successors.has(parish) }
 
 pub fn Terms.of(draft: Draft) -> Terms {
+  claim every parish: ParishId {
+    result.predecessors.has(parish) == draft.predecessors.has(parish)
+      and result.successors.has(parish) == draft.successors.any(each => each.parish_id == parish)
+  }
+
   var terms = Terms { predecessors: Set.of(draft.predecessors) }
   for successor in draft.successors {
     _ = terms.successors.add(successor.parish_id)
