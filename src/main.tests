@@ -1,0 +1,96 @@
+// What happens when requests overlap, or something fails partway.
+import tasks
+import server/scenarios { Reply, TestClient }
+import ./scenes {
+  TestPost, TestSuccessor, enact_scheme, new_church, new_house, new_parish, new_post, new_scheme,
+  office, with_server,
+}
+
+with scenarios
+
+// Parish 1 has two churches of equal weight, a house and post 1, whose stipend of 100 it pays.
+fn set_up_parishes() {
+  for name in ["Ashby", "East", "West"] { _ = new_parish(name) }
+  for _ in 0..2 { _ = new_church(1, weight: 1) }
+  _ = new_post(TestPost { parish: 1, house: new_house(1), shares: [(1, 100)] })
+}
+
+fn draft_division() -> Int {
+  new_scheme(
+    [1],
+    [
+      TestSuccessor { parish_id: 2, churches: [1], houses: [1], posts: [1] },
+      TestSuccessor { parish_id: 3, churches: [2] },
+    ],
+  )
+}
+
+fn funders() -> Text { office().get("/posts/1").json_at("contributions") }
+
+const undivided: Str = `[{"parish_id":1,"amount":100.00}]`
+const divided: Str = `[{"parish_id":2,"amount":50.00},{"parish_id":3,"amount":50.00}]`
+
+test "of rival schemes that are enacted at once, exactly one takes effect" {
+  set_time_limit(120s)
+  with_server(() => {
+    set_up_parishes()
+    division = draft_division()
+    ids = [division, division, new_scheme([1], [TestSuccessor { parish_id: 3, churches: [1, 2] }])]
+    statuses = simulate(only: [], () => tasks.map_index(3, i => enact_scheme(ids[i]).status()))
+    expect statuses.sorted() == [200, 409, 409]
+    expect funders()
+      == if statuses[2] == 200 { `[{"parish_id":3,"amount":100.00}]` } else { divided }
+  })
+}
+
+test "a house or a priest that arrives during a division stops it, or is refused" {
+  set_time_limit(120s)
+  with_server(() => {
+    set_up_parishes()
+    id = draft_division()
+    (path, body) = each(
+      ("/houses", Text(`{"parish_id":1,"address":"The Rectory"}`)),
+      ("/posts", TestPost { parish: 1 }.body()),
+    )
+    statuses = simulate(only: [], () => {
+      tasks.all(() => enact_scheme(id).status(), () => office().post(path, body).status())
+    })
+
+    expect statuses == (200, 409) or statuses == (409, 201)
+  })
+}
+
+test "a raise that arrives during a division is divided too, or is refused" {
+  set_time_limit(120s)
+  with_server(() => {
+    set_up_parishes()
+    id = draft_division()
+    raise = `{"stipend":120,"contributions":[{"parish_id":1,"amount":120}]}`
+    (enacted, raised) = simulate(only: [], () => {
+      tasks.all(() => enact_scheme(id).status(), () => office().patch("/posts/1", raise).status())
+    })
+
+    expect enacted == 200 and raised is 200 | 409
+    expect funders() == if raised == 200 { divided.replace("50", "60") } else { divided }
+  })
+}
+
+test "whatever fails, a scheme takes effect whole or not at all, and a retry finishes it" {
+  set_time_limit(5m)
+  with_server(() => {
+    set_up_parishes()
+    (path, clerk) =
+      ("/schemes/{draft_division()}/enact", office().with_header("idempotency-key", "k"))
+    first = simulate(() => clerk.post(path, ""))
+
+    is_enacted = office().get("/schemes/1").json_at("enacted_at") != "null"
+    if first.end is :status(200) { expect is_enacted }
+    expect funders() == if is_enacted { divided } else { undivided }
+    expect office().get("/houses").int_at("items.0.parish_id") == if is_enacted { 2 } else { 1 }
+    expect office().get("/parishes/1").json_at("dissolved_by")
+      == if is_enacted { "1" } else { "null" }
+
+    expect clerk.post(path, "").status() == 200
+    expect funders() == divided
+  })
+}
