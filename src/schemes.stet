@@ -18,8 +18,12 @@ pub fn add_routes(edit router: http.Router<Text>) {
   router.read("GET /schemes/:id", show_scheme)
   router.change("PUT /schemes/:id", redraft)
   router.change("DELETE /schemes/:id", withdraw)
-  router.query("GET /schemes/:id/plan", show_plan)
-  router.change("POST /schemes/:id/enact", enact)
+
+  // A plan can have a contribution from every successor to every post in the diocese.
+  router.with(http.Options { cpu: 5s, time_limit: 2m }, group => {
+    group.query("GET /schemes/:id/plan", show_plan)
+    group.change("POST /schemes/:id/enact", enact)
+  })
 }
 
 data Scheme is Row { id: SchemeId, title: Text, draft: AsText<Draft>, enacted_at: Moment? }

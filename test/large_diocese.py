@@ -1,0 +1,107 @@
+#!/usr/bin/env python3
+"""Runs the built program on a diocese larger than any real one, and reorganizes all of it."""
+import http.client
+import json
+import os
+import subprocess
+import time
+from decimal import Decimal
+
+TOKEN = "the-admin-token-for-this-script"
+PARISHES = 1000
+connection = http.client.HTTPConnection("127.0.0.1", int(os.environ["PORT"]), timeout=60)
+
+
+def call(method, path, body=None, expected=(200, 201)):
+    headers = {"authorization": f"Bearer {TOKEN}", "content-type": "application/json"}
+    sent = None if body is None else json.dumps(body, separators=(",", ":"))
+    started = time.monotonic()
+    connection.request(method, path, sent, headers)
+    response = connection.getresponse()
+    text = response.read()
+    if time.monotonic() - started > 0.2:
+        print(f"{method} {path}: {len(text)} bytes in {time.monotonic() - started:.1f} s")
+    assert response.status in expected, (method, path, response.status, text[:200])
+    return json.loads(text, parse_float=Decimal)
+
+
+def add(path, **fields):
+    return call("POST", path, fields)["id"]
+
+
+def add_post(parish, funders, house=None):
+    shares = [{"parish_id": funder, "amount": 5003} for funder in funders]
+    return add("/posts", title="Vicar", holder="Ann Lee", parish_id=parish, house_id=house,
+               stipend=5003 * len(shares), contributions=shares)
+
+
+def every(path):
+    page = call("GET", path)
+    yield from page["items"]
+    while page.get("next"):
+        page = call("GET", f"{path}?after={page['next']}")
+        yield from page["items"]
+
+
+def enact(predecessors, successors):
+    scheme = add("/schemes", title="Review", predecessors=predecessors, successors=successors)
+    plan = call("GET", f"/schemes/{scheme}/plan")
+    assert call("POST", f"/schemes/{scheme}/enact") == plan
+    assert call("GET", f"/schemes/{scheme}/plan") == plan
+
+    for post in every("/posts"):
+        funders = {each["parish_id"] for each in post["contributions"]}
+        assert sum(each["amount"] for each in post["contributions"]) == post["stipend"]
+        assert len(funders) == len(post["contributions"])
+        assert funders.isdisjoint(predecessors) and post["parish_id"] not in predecessors
+
+
+def wait_for_server():
+    for _ in range(300):
+        try:
+            connection.request("GET", "/healthz")
+            connection.getresponse().read()
+            return
+        except OSError:
+            connection.close()
+            time.sleep(0.1)
+    raise TimeoutError("the server didn't start")
+
+
+def reorganize():
+    old = [add("/parishes", name="Old") for _ in range(PARISHES)]
+    new = [add("/parishes", name="New") for _ in range(PARISHES // 2)]
+    successors = [{"parish_id": each, "churches": [], "houses": [], "posts": []} for each in new]
+    for i, parish in enumerate(old):
+        for j in range(2):
+            church = add("/churches", parish_id=parish, name="St Mary", weight=1 + (i + j) % 7)
+            successors[(i + j) % len(new)]["churches"].append(church)
+        house = add("/houses", parish_id=parish, address="The Vicarage")
+        post = add_post(parish, [old[(i + j) % len(old)] for j in range(5)], house)
+        successors[i % len(new)]["houses"].append(house)
+        successors[i % len(new)]["posts"].append(post)
+    successors[0]["posts"].append(add_post(old[0], old))
+
+    # Every parish is divided in two, and then all of their successors are united.
+    enact(old, successors)
+    whole = add("/parishes", name="Whole")
+    churches = [church["id"] for church in every("/churches")]
+    enact(new, [{"parish_id": whole, "churches": churches}])
+    assert call("GET", f"/parishes/{whole}/obligations")["total"] == 5003 * 6 * PARISHES
+
+    # Dividing that again gives every post a funder for each successor.
+    parts = [add("/parishes", name="Part") for _ in range(20)]
+    successors = [{"parish_id": part, "churches": churches[i::len(parts)]}
+                  for i, part in enumerate(parts)]
+    successors[0]["houses"] = [house["id"] for house in every("/houses")]
+    successors[0]["posts"] = [post["id"] for post in every("/posts")]
+    enact([whole], successors)
+
+
+server = subprocess.Popen([os.environ["PROGRAM"]], env={**os.environ, "ADMIN_TOKEN": TOKEN})
+try:
+    wait_for_server()
+    reorganize()
+finally:
+    server.terminate()
+    server.wait()
