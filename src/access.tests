@@ -1,4 +1,5 @@
 import server/access_test { Customer }
+import server/request_search
 import server/scenarios
 import server/test_db
 import ./scenes {
@@ -41,4 +42,14 @@ fn set_up_parish(name: Str) -> Customer {
 test "each route keeps parishes' treasurers apart, and out of the office's work" {
   set_time_limit(5m)
   access_test.run(with_server, set_up_parish, read_rows: test_db.rows)
+}
+
+// The office sends these requests, since only it can change anything.
+test "no run of requests gets a 500, as one that broke a rule of the database would" (
+  seed: request_search.Seed,
+) {
+  set_time_limit(5m)
+  request_search.run(with_server, seed, name => {
+    Customer { people: [office()] + set_up_parish(name).people }
+  })
 }
