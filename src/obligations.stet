@@ -18,8 +18,7 @@ pub fn add_routes(edit router: http.Router<Text>) {
 }
 
 // The total covers every page.
-data Statement { parish: Parish, total: Money, items: List<Obligation>, next: Text? }
-Statement is Json { writes_null = true }
+data Statement is Json { parish: Parish, total: Money, items: List<Obligation>, next: Text? }
 
 fn show_own(treasurer: Treasurer, edit tx: Tx, paging: Paging) -> Statement {
   parish = row.required(tx.one<Parish>("select * from {access.own_parish(treasurer)}"))

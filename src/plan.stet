@@ -56,10 +56,10 @@ pub data Plan {
   posts: List<PostChange>,
 }
 
-pub Plan is Json {
-  is_saved = true
-  writes_null = true
-}
+pub Plan is Json { is_saved = true }
+pub ChurchMove is Json { writes_null = true }
+pub HouseMove is Json { writes_null = true }
+pub Standing is Json { writes_null = true }
 
 pub spec fn Plan.leaves_standing(self, parish: ParishId?) -> Bool {
   parish is some(id) and not @dissolved.has(id)

@@ -63,6 +63,8 @@ test "a draft's plan follows the diocese as it changes, and changes nothing itse
     _ = new_house(ashby)
     second = office().get("/schemes/{id}/plan")
     expect second.json_at("obstacles") == `[{"kind":"house_without_successor","id":1}]`
+    expect second.json_at("houses.0.to") == "null"
+    expect second.json_at("posts.0.after.house_id") == "null"
     expect second.json_at("posts.0.after.contributions.0.amount") == "50.00"
     expect office().get("/posts/{funded}").int_at("contributions.0.parish_id") == ashby
   })
