@@ -19,8 +19,6 @@ fn set_up_parish(name: Str) -> Customer {
     _ = office().patch("/posts/{new_post(post)}", housed.body().replace("Vicar", "Vicar of {name}"))
   }
 
-  _ = office().delete("/posts/{new_post(TestPost { parish, holder: none })}")
-
   successors: List<TestSuccessor> = [
     TestSuccessor { parish_id: parish },
     TestSuccessor { parish_id: neighbor, churches: [church] },
@@ -52,6 +50,7 @@ test "no run of requests gets a 500, as one that broke a rule of the database wo
 ) {
   set_time_limit(5m)
   request_search.run(with_server, seed, requests: 200, name => {
+    _ = office().delete("/posts/{new_post(TestPost { parish: none, holder: none })}")
     Customer { people: [office()] + set_up_parish(name).people }
   })
 }
