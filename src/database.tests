@@ -3,50 +3,125 @@ import sql
 import server/scenarios
 import server/test_db
 import ./scenes {
-  TestPost, enact_scheme, new_church, new_house, new_parish, new_post, new_scheme, with_server,
+  TestPost, TestSuccessor, enact_scheme, new_church, new_house, new_parish, new_post, new_scheme,
+  new_treasurer, with_server,
 }
 
 with scenarios
 
-fn is_refused(statement: Sql) -> Bool {
+// Returns the name of the constraint or rule that refuses the statement, or none if it's accepted.
+// Any other error fails the test, and so does a statement that changes no row.
+fn refused_by(statement: Sql) -> Text? {
   with db.Pool = db.new_pool(), db.Db = test_db.of_scene() {
-    _ = db.execute(db.unchecked(statement)) catch _ { return true }
+    changed = db.execute(db.unchecked(statement)) catch e {
+      match e.cause {
+        :duplicate(name) | :foreign_key(name) | :constraint(name) => return name
+        :rejected => return "{e.log_tag()}"  // one of db_rules
+        else => fail e
+      }
+    }
+
+    expect changed > 0
   }
 
-  false
+  none
 }
 
 test "the database keeps each post funded exactly, and with a parish while it's occupied" {
   with_server(() => {
-    (ashby, barton) = (new_parish("Ashby"), new_parish("Barton"))
+    (ashby, barton, carlton) = (new_parish("Ashby"), new_parish("Barton"), new_parish("Carlton"))
     house = new_house(ashby)
     _ = new_post(TestPost { parish: ashby, house, shares: [(ashby, 60), (barton, 40)] })
 
-    expect is_refused("update post set stipend = 100.01")
-    expect is_refused("update contribution set amount = amount - 0.01")
-    expect is_refused("delete from contribution")
-    expect is_refused("update contribution set parish_id = {ashby}")
-    expect is_refused("update post set parish_id = null, house_id = null")
-    expect is_refused("update house set parish_id = {barton}")
-    expect not is_refused("update contribution set amount = 50")
+    exact = "stipend_is_funded_exactly"
+    expect refused_by("update post set stipend = 100.01") == exact
+    expect refused_by("update contribution set amount = amount - 0.01") == exact
+    expect refused_by("delete from contribution") == exact
+    expect refused_by("insert into post (title, stipend) values ('Curate', 1)") == exact
+    expect refused_by("insert into contribution values (1, {carlton}, 0.01)") == exact
+
+    expect refused_by("update contribution set parish_id = {ashby}") == "contribution_pkey"
+    expect refused_by("update contribution set amount = case amount when 60 then 100 else 0 end")
+      == "contribution_amount_check"
+    expect refused_by("update post set parish_id = null, house_id = null")
+      == "occupied_post_has_parish"
+    expect refused_by("update contribution set amount = 50") is none
   })
 }
 
-test "the database dissolves no parish that still has anything, and never undoes a scheme" {
+test "the database keeps a house with one post, in the same parish" {
   with_server(() => {
     (ashby, barton) = (new_parish("Ashby"), new_parish("Barton"))
-    scheme = new_scheme([new_parish("Empty")], [])
+    house = new_house(ashby)
+    vicar = new_post(TestPost { parish: ashby, house, holder: none })
+    curate = new_post(TestPost { parish: ashby })
+
+    expect refused_by("update house set parish_id = {barton}") == "house_is_in_parish"
+    expect refused_by("update post set parish_id = {barton}") == "house_is_in_parish"
+    expect refused_by("delete from house") == "house_is_in_parish"
+    expect refused_by("update post set parish_id = null where id = {vicar}")
+      == "housed_post_has_parish"
+    expect refused_by("update post set house_id = {house} where id = {curate}")
+      == "post_house_id_key"
+    expect refused_by("update post set parish_id = {barton} where id = {curate}") is none
+  })
+}
+
+test "the database dissolves no parish that still has anything, and gives nothing to one" {
+  with_server(() => {
+    (ashby, barton, empty) = (new_parish("Ashby"), new_parish("Barton"), new_parish("Empty"))
+    scheme = new_scheme([empty], [])
     expect enact_scheme(scheme).status() == 200
-    _ = match each(0..4) {
+    kind = each(0..4)
+    _ = match kind {
       0 => new_church(ashby, weight: 1)
       1 => new_house(ashby)
       2 => new_post(TestPost { parish: ashby })
       else => new_post(TestPost { parish: barton, shares: [(ashby, 100)] })
     }
 
-    expect is_refused("update parish set dissolved_by = {scheme} where id = {ashby}")
-    expect is_refused("insert into house (parish_id, address) values (3, 'The Vicarage')")
-    expect is_refused("update parish set dissolved_by = null where id = 3")
-    expect is_refused("update scheme set enacted_at = null, plan = null")
+    move: Sql = match kind {
+      0 => "update church set parish_id = {empty}"
+      1 => "update house set parish_id = {empty}"
+      2 => "update post set parish_id = {empty}"
+      else => "update contribution set parish_id = {empty}"
+    }
+
+    rule = "dissolved_parish_has_nothing"
+    expect refused_by(move) == rule
+    expect refused_by("update parish set dissolved_by = {scheme} where id = {ashby}") == rule
+    expect refused_by("insert into house (parish_id, address) values ({empty}, 'Glebe')") == rule
+    expect refused_by("update parish set dissolved_by = null where id = {empty}")
+      == "dissolved_parish_is_final"
+    expect refused_by("update parish set dissolved_by = {scheme} where id = {new_parish("Spare")}")
+      is none
+  })
+}
+
+test "the database never changes or deletes an enacted scheme" {
+  with_server(() => {
+    // It dissolves nothing, so no parish's foreign key stands in for the rule.
+    ashby = new_parish("Ashby")
+    enacted = new_scheme([ashby], [TestSuccessor { parish_id: ashby }])
+    expect enact_scheme(enacted).status() == 200
+    draft = new_scheme([ashby], [])
+
+    expect refused_by("update scheme set enacted_at = null, plan = null where id = {enacted}")
+      == "enacted_scheme_is_final"
+    expect refused_by("update scheme set title = 'Other' where id = {enacted}")
+      == "enacted_scheme_is_final"
+    expect refused_by("delete from scheme where id = {enacted}") == "enacted_scheme_is_kept"
+    expect refused_by("update scheme set enacted_at = now() where id = {draft}")
+      == "enacted_scheme_has_plan"
+    expect refused_by("delete from scheme where id = {draft}") is none
+  })
+}
+
+test "the database gives a parish to each treasurer's account, and to no other" {
+  with_server(() => {
+    _ = new_treasurer("tess", new_parish("Ashby"))
+    expect refused_by("update account set parish_id = null") == "treasurer_has_parish"
+    expect refused_by("update account set role = 'office'") == "treasurer_has_parish"
+    expect refused_by("update account set role = 'office', parish_id = null") is none
   })
 }
