@@ -1,5 +1,9 @@
-import server/scenarios
-import ./scenes { TestPost, new_parish, new_post, new_treasurer, office, with_server }
+import server/scenarios { Reply, anonymous }
+import server/two_worlds
+import ./scenes {
+  TestPost, TestSuccessor, enact_scheme, new_church, new_house, new_parish, new_post, new_scheme,
+  new_treasurer, office, scheme_body, with_server,
+}
 
 with scenarios
 
@@ -25,5 +29,48 @@ test "a treasurer sees their own parish's obligations, and nothing of the other 
     expect first.int_at("items.size") == 1 and first.json_at("total") == "120.25"
     expect treasurer.get("/obligations?after={first.text_at("next")}").int_at("items.0.post_id")
       == 3
+  })
+}
+
+// Ashby, Barton and Carlton fund this post, which is in Ashby.
+const shared_post = TestPost { parish: 1, shares: [(1, 100), (2, 70), (3, 30)] }
+
+// Changes all that Ashby's treasurer mustn't learn of. What Ashby pays stays the same.
+fn change_what_is_hidden() -> Reply {
+  raised = TestPost {
+    parish: 1,
+    holder: "Bo Park",
+    house: new_house(1),
+    shares: [(1, 100), (2, 9_000), (3, 1)],
+  }
+
+  expect office().patch("/posts/1", raised.body()).status() == 200
+  left_to_ashby = TestPost { parish: none, holder: none, shares: [(1, 100)] }
+  expect office().patch("/posts/2", left_to_ashby.body()).status() == 200
+  _ = new_post(TestPost { parish: 1, shares: [(2, 50)] })
+
+  // The other two funders unite.
+  united = TestSuccessor { parish_id: 3, churches: [new_church(2, weight: 1)] }
+  enact_scheme(new_scheme([2], [united]))
+}
+
+// A treasurer and a stranger try every route, in a diocese with those changes and in one without.
+test "no reply to a treasurer depends on a post's other funders, its stipend or its holder" {
+  set_time_limit(5m)
+  two_worlds.run(with_server, worlds => {
+    for name in ["Ashby", "Barton", "Carlton"] { _ = new_parish(name) }
+    for _ in 0..2 { _ = new_post(shared_post) }
+    treasurer = new_treasurer("tess", 1)
+    second_page = "/obligations?after={treasurer.get("/obligations?limit=1").text_at("next")}"
+
+    outsiders = [treasurer, anonymous()]
+    expect worlds.secretly(owner: office(), outsiders, change_what_is_hidden).status() == 200
+    worlds.also_get(["/obligations?limit=1", "/obligations?limit=2", second_page])
+
+    // The office would get other answers to these in each diocese.
+    for outsider in outsiders {
+      _ = outsider.delete("/posts/2")
+      _ = outsider.put("/schemes/1", scheme_body([1], []))
+    }
   })
 }
