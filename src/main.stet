@@ -16,9 +16,21 @@ import ./houses
 import ./obligations
 import ./parishes
 import ./posts
+import ./reorganization
 import ./schemes
 
+// The plan that's carried out was made in the same transaction, and hasn't been touched since.
+claim before reorganization.carry_out(_, _, _, carried) inside db.change {
+  any reorganization.plan_for(_, _, _) returned made { identical(made, carried) }
+}
+
 fn add_routes(edit router: http.Router<Text>) {
+  // Only the office changes anything, and it alone reads more than one parish's obligations.
+  claim before http.Router.adds(_, route, _) {
+    route.entry is :staff
+      or (not route.writes and route.text is "GET /obligations" | "GET /healthz")
+  }
+
   parishes.add_routes(edit router)
   churches.add_routes(edit router)
   houses.add_routes(edit router)
