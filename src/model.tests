@@ -2,8 +2,9 @@
 // numbers things from 0, and the server from 1.
 import json
 import random
-import server/scenarios
+import server/scenarios { Reply }
 import ./funding { Money }
+import ./plan { ObstacleKind }
 import ./scenes {
   TestPost, TestSuccessor, enact_scheme, new_church, new_house, new_parish, new_post, new_scheme,
   office, with_server,
@@ -12,6 +13,7 @@ import ./scenes {
 with scenarios
 
 const parish_count = 6
+const seed_count = 60
 
 data ModelChurch { parish: Int, weight: Int }
 
@@ -32,6 +34,15 @@ data ModelScheme {
   churches: Map<Int, Int> = Map(),
   houses: Map<Int, Int> = Map(),
   posts: Map<Int, Int> = Map(),
+}
+
+// What a scheme would do to every church, house and post, even if it's blocked.
+data ModelPlan {
+  obstacles: List<(Text, Int)> = [],
+  dissolved: List<Int>,
+  churches: List<Int?> = [],
+  houses: List<Int?> = [],
+  posts: List<ModelPost> = [],
 }
 
 // ## The model
@@ -55,56 +66,101 @@ fn divide(cents: Int, weights: [Int]) -> List<Int> {
   parts
 }
 
-// Returns none if the scheme has to be refused.
-fn Model.after(self, scheme: ModelScheme) -> Model? {
+fn ModelScheme.covers(self, parish: Int?) -> Bool { parish is some(id) and @predecessors.has(id) }
+
+fn Model.wrong_names(self, scheme: ModelScheme) -> List<(Text, Int)> {
+  var found = List<(Text, Int)>()
+  for parish in 0..parish_count {
+    if (scheme.covers(parish) or scheme.successors.has(parish)) and not @active.has(parish) {
+      found.push(("parish_not_active", parish))
+    }
+  }
+
+  for i, _ in scheme.churches {
+    if not scheme.covers(@churches[i].parish) { found.push(("church_not_in_scheme", i)) }
+  }
+
+  for i, _ in scheme.houses {
+    if not scheme.covers(@houses[i]) { found.push(("house_not_in_scheme", i)) }
+  }
+
+  for i, _ in scheme.posts {
+    if not scheme.covers(@posts[i].parish) { found.push(("post_not_in_scheme", i)) }
+  }
+
+  found
+}
+
+fn Model.plan(self, scheme: ModelScheme) -> ModelPlan {
   dissolved = scheme.predecessors.filter(parish => not scheme.successors.has(parish))
-  var next = copy self
-  next.active.retain(parish => not dissolved.has(parish))
+  var plan = ModelPlan { obstacles: @wrong_names(scheme), dissolved }
 
   // These are by the parish that a church comes from.
   var weights = List.filled(parish_count, List.filled(parish_count, 0))
-  var takers = List.filled(parish_count, List<Int>())
+  var takers = List.filled(parish_count, List<Int?>())
   for i, church in @churches {
-    to = scheme.churches.get(i) else church.parish
-    if dissolved.has(to) { return none }
-    next.churches[i].parish = to
-    weights[church.parish][to] += church.weight
+    var to: Int? = if dissolved.has(church.parish) { none } else { church.parish }
+    if scheme.covers(church.parish) and scheme.churches.has(i) { to = scheme.churches[i] }
+    plan.churches.push(to)
     _ = takers[church.parish].push_unique(to)
+    if to is some(taker) {
+      weights[church.parish][taker] += church.weight
+    } else {
+      plan.obstacles.push(("church_without_successor", i))
+    }
   }
 
   carried_to: List<Int?> = List.filled_by(parish_count, parish => {
     if not dissolved.has(parish) {
       some(parish)
     } else if takers[parish] is [only] {
-      some(only)
+      only
     } else {
       none
     }
   })
 
   for i, parish in @houses {
-    next.houses[i] = try (scheme.houses.get(i) else carried_to[parish])
+    plan.houses.push(scheme.houses.get(i) else carried_to[parish])
+    if plan.houses[i] is none { plan.obstacles.push(("house_without_successor", i)) }
   }
 
   for i, post in @posts {
-    edit moved = next.posts[i]
+    var moved = ModelPost { ..post, cents: List.filled(parish_count, 0) }
     if post.parish is some(parish) { moved.parish = scheme.posts.get(i) else carried_to[parish] }
-    if post.is_occupied and moved.parish is none { return none }
-    if post.house is some(house) and moved.parish != next.houses[house] { moved.house = none }
+    if post.is_occupied and moved.parish is none {
+      plan.obstacles.push(("post_without_successor", i))
+    }
 
-    moved.cents = List.filled(parish_count, 0)
+    if post.house is some(house) and (moved.parish is none or moved.parish != plan.houses[house]) {
+      moved.house = none
+    }
+
     for parish, cents in post.cents {
       if weights[parish].sum() > 0 {
         for to, part in divide(cents, weights[parish]) { moved.cents[to] += part }
-      } else if cents > 0 and dissolved.has(parish) {
-        return none
       } else {
         moved.cents[parish] += cents
+        if cents > 0 and dissolved.has(parish) {
+          _ = plan.obstacles.push_unique(("parish_without_weight", parish))
+        }
       }
     }
+
+    plan.posts.push(moved)
   }
 
-  next
+  plan
+}
+
+fn Model.enact(edit self, plan: ModelPlan) {
+  @active.retain(parish => not plan.dissolved.has(parish))
+  for i, to in plan.churches {
+    @churches[i].parish = to else panic("the plan has no obstacles")
+  }
+
+  for i, to in plan.houses { @houses[i] = to else panic("the plan has no obstacles") }
+  @posts = plan.posts
 }
 
 // ## Generating
@@ -157,6 +213,57 @@ fn any_scheme(edit rng: random.Rng, model: Model) -> ModelScheme {
   scheme
 }
 
+// Has the scheme name one more thing, which it often has no power over.
+fn add_stray_name(edit rng: random.Rng, edit scheme: ModelScheme, model: Model) {
+  successor = pick(edit rng, scheme.successors)
+  match rng.below(5) {
+    0 => _ = scheme.predecessors.push_unique(rng.below(parish_count))
+    1 => _ = scheme.successors.push_unique(rng.below(parish_count))
+    2 => scheme.churches[rng.below(model.churches.size)] = successor
+    3 => scheme.houses[rng.below(model.houses.size)] = successor
+    else => scheme.posts[rng.below(model.posts.size)] = successor
+  }
+}
+
+// A diocese, and schemes to try on it in turn.
+fn any_run(seed: Int) -> (Model, List<ModelScheme>) {
+  var rng = random.new(seed), strays = random.new(seed + seed_count)
+  first = any_diocese(edit rng)
+  var model = copy first, schemes = List<ModelScheme>()
+  for round in 0..6 {
+    scheme = any_scheme(edit rng, model)
+    plan = model.plan(scheme)
+    if round % 3 == 2 {
+      var stray = copy scheme
+      add_stray_name(edit strays, edit stray, model)
+      if not model.plan(stray).obstacles.is_empty() { schemes.push(stray) }
+    }
+
+    schemes.push(scheme)
+    if plan.obstacles.is_empty() { model.enact(plan) }
+  }
+
+  (first, schemes)
+}
+
+test "the generated schemes meet every kind of obstacle, and many meet none" {
+  var kinds = Set<Text>(), enacted = 0
+  for seed in 0..seed_count {
+    (first, schemes) = any_run(seed)
+    var model = first
+    for scheme in schemes {
+      plan = model.plan(scheme)
+      kinds.extend(plan.obstacles.map(obstacle => copy obstacle.0))
+      if plan.obstacles.is_empty() {
+        model.enact(plan)
+        enacted += 1
+      }
+    }
+  }
+
+  expect kinds == Set.of(ObstacleKind.all.map(kind => Text(kind.name))) and enacted >= 150
+}
+
 // ## The server
 
 fn ModelPost.shares(self) -> List<(Int, Money)> {
@@ -198,6 +305,66 @@ fn id_or_null(index: Int?) -> Text {
   if index is some(i) { "{i + 1}" } else { "null" }
 }
 
+fn json_list(items: [Text]) -> Text { "[{items.join(",")}]" }
+
+fn ModelPost.contributions_json(self) -> Text {
+  json_list(@shares().map(((parish, amount)) => {
+    json.object().put("parish_id", parish).put("amount", amount).finish()
+  }))
+}
+
+fn ModelPost.flags_json(self) -> Text {
+  match (@parish, @house) {
+    (none, _) => `["no_parish","no_house"]`
+    (_, none) => `["no_house"]`
+    else => "[]"
+  }
+}
+
+fn expect_post_at(reply: Reply, path: Str, post: ModelPost) {
+  expect reply.json_at("{path}.parish_id") == id_or_null(post.parish)
+  expect reply.json_at("{path}.house_id") == id_or_null(post.house)
+  expect reply.json_at("{path}.contributions") == post.contributions_json()
+}
+
+// The predecessors' churches or houses, where `from` and `to` have an item for each in the diocese.
+fn moves_json(scheme: ModelScheme, from: [Int], to: [Int?]) -> Text {
+  var moves = List<Text>()
+  for i, parish in from {
+    if not scheme.covers(parish) { continue }
+    moves.push("\{\"id\":{i + 1},\"from\":{parish + 1},\"to\":{id_or_null(to[i])}}")
+  }
+
+  json_list(moves)
+}
+
+fn expect_plan_is(shown: Reply, model: Model, scheme: ModelScheme, plan: ModelPlan) {
+  obstacles = List.filled_by(shown.int_at("obstacles.size"), i => {
+    (shown.text_at("obstacles.{i}.kind"), shown.int_at("obstacles.{i}.id") - 1)
+  })
+
+  expect obstacles.sorted() == plan.obstacles.sorted()
+  expect shown.json_at("dissolved") == json.encode(plan.dissolved.map(parish => parish + 1))
+  expect shown.json_at("churches")
+    == moves_json(scheme, model.churches.map(church => church.parish), plan.churches)
+  expect shown.json_at("houses") == moves_json(scheme, model.houses, plan.houses)
+
+  // It lists the posts that a predecessor has or funds.
+  var at = 0
+  for i, post in model.posts {
+    is_funded = scheme.predecessors.any(parish => post.cents[parish] > 0)
+    if not scheme.covers(post.parish) and not is_funded { continue }
+    expect shown.int_at("posts.{at}.id") == i + 1
+    expect shown.json_at("posts.{at}.stipend") == "{Money.units(post.cents.sum())}"
+    expect_post_at(shown, "posts.{at}.before", post)
+    expect_post_at(shown, "posts.{at}.after", plan.posts[i])
+    expect shown.json_at("posts.{at}.flags") == plan.posts[i].flags_json()
+    at += 1
+  }
+
+  expect shown.int_at("posts.size") == at
+}
+
 fn expect_server_is(model: Model) {
   (parishes, churches) = (office().get("/parishes"), office().get("/churches"))
   (houses, posts) = (office().get("/houses"), office().get("/posts"))
@@ -211,28 +378,31 @@ fn expect_server_is(model: Model) {
 
   for i, parish in model.houses { expect houses.int_at("items.{i}.parish_id") == parish + 1 }
   for i, post in model.posts {
-    expect posts.json_at("items.{i}.parish_id") == id_or_null(post.parish)
-    expect posts.json_at("items.{i}.house_id") == id_or_null(post.house)
-    listed = post.shares().map(((parish, amount)) => {
-      json.object().put("parish_id", parish).put("amount", amount).finish()
-    })
-
-    expect posts.json_at("items.{i}.contributions") == "[{listed.join(",")}]"
+    expect_post_at(posts, "items.{i}", post)
+    expect posts.json_at("items.{i}.flags") == post.flags_json()
   }
 }
 
-test "a run of schemes leaves the diocese as the model says" {
+test "each of a run of schemes shows the plan that the model says, and then does just that" {
   set_time_limit(5m)
-  seed = each(0..60)
+  (first, schemes) = any_run(each(0..seed_count))
   with_server(() => {
-    var rng = random.new(seed)
-    var model = any_diocese(edit rng)
+    var model = copy first
     set_up(model)
-    for _ in 0..6 {
-      scheme = any_scheme(edit rng, model)
-      next = model.after(scheme)
-      expect enact_scheme(submit(scheme)).status() == if next is none { 409 } else { 200 }
-      model = next else model
+    for scheme in schemes {
+      (id, plan) = (submit(scheme), model.plan(scheme))
+      shown = office().get("/schemes/{id}/plan")
+      expect_plan_is(shown, model, scheme, plan)
+
+      enacted = enact_scheme(id)
+      if plan.obstacles.is_empty() {
+        expect enacted.status() == 200 and enacted.body == shown.body
+        expect office().get("/schemes/{id}/plan").body == shown.body
+        model.enact(plan)
+      } else {
+        expect enacted.status() == 409 and enacted.text_at("code") == "scheme_blocked"
+      }
+
       expect_server_is(model)
     }
   })

@@ -69,6 +69,12 @@ fn Terms.heirs_of(self, churches: [Church]) -> List<Heir> {
     .sorted_by(heir => heir.parish_id.value)
 }
 
+// Returns the parish that takes every one of these churches, if there is one.
+fn Terms.sole_heir_of(self, churches: [Church]) -> ParishId? {
+  heir = @church_goes_to(try churches.first())
+  if churches.all(church => @church_goes_to(church) == heir) { heir } else { none }
+}
+
 // The terms, with what follows from where each predecessor's churches go.
 pub type Succession {
   pub readonly terms: Terms,
@@ -86,9 +92,10 @@ pub type Succession {
 pub fn Succession.of(take terms: Terms, churches: [Church]) -> Succession {
   var sole_heirs = Map<ParishId, ParishId>(), divisions = Map<ParishId, Division>()
   for parish, own_churches in churches.group_by(church => church.parish_id) {
-    heirs = terms.heirs_of(own_churches)
-    if heirs is [only] { sole_heirs[parish] = only.parish_id }
-    if Division.among(heirs) is some(division) { divisions[parish] = division }
+    if terms.sole_heir_of(own_churches) is some(heir) { sole_heirs[parish] = heir }
+    if Division.among(terms.heirs_of(own_churches)) is some(division) {
+      divisions[parish] = division
+    }
   }
 
   Succession { terms, sole_heirs, divisions }

@@ -42,3 +42,9 @@ test "a parish that's its own successor keeps whatever isn't assigned" {
     == [Heir { parish_id: ashby, weight: 8 }, Heir { parish_id: east, weight: 2 }]
   expect smaller.post_goes_to(PostId(7), ashby) == ashby
 }
+
+test "nothing follows a parish while one of its churches has no successor" {
+  unfinished = ashby_goes_to([takes(east, [0, 1]), takes(west, [])])
+  expect unfinished.house_goes_to(HouseId(7), ashby) is none
+  expect unfinished.post_goes_to(PostId(8), ashby) is none
+}
