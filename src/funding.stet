@@ -53,10 +53,16 @@ pub spec fn pays_exactly(contributions: [Contribution], stipend: Amount) -> Bool
     }
 }
 
+// The list has each funder once, with its share, and nothing else.
+pub spec fn Funding.is_listed_in(self, contributions: [Contribution]) -> Bool {
+  pays_exactly(contributions, @stipend)
+    and contributions.size == @shares.size
+    and every each in contributions { @shares.get(each.parish_id) == each.amount }
+}
+
 // In order of parish.
 pub fn Funding.contributions(self) -> List<Contribution> {
-  claim pays_exactly(result, @stipend)
-  claim every each in result { @shares.get(each.parish_id) == each.amount }
+  claim @is_listed_in(result)
 
   @shares
     .map((parish_id, amount) => Contribution { parish_id, amount })

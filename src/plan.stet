@@ -7,6 +7,7 @@ import ./draft { Draft }
 import ./funding { Amount, Contribution, Funding }
 import ./houses { House }
 import ./placement { Flag, Placement }
+import ./rules
 import ./succession { Succession, Terms }
 
 pub data Post { id: PostId, is_occupied: Bool, placement: Placement, funding: Funding }
@@ -65,6 +66,25 @@ pub spec fn Plan.leaves_standing(self, parish: ParishId?) -> Bool {
   parish is some(id) and not @dissolved.has(id)
 }
 
+// A post keeps its house exactly when both end up in one parish, and is never given another.
+pub spec fn PostChange.moves(self, post: Post, draft: Draft, churches: [Church]) -> Bool {
+  to = rules.post_goes_to(draft, churches, post.id, post.placement.parish_id)
+  is_parted = post.placement.parish_id is some(from)
+    and post.placement.house_id is some(house)
+    and (to is none or rules.house_goes_to(draft, churches, house, from) != to)
+  @after.parish_id == to
+    and @after.house_id == if is_parted { none } else { post.placement.house_id }
+}
+
+pub spec fn PostChange.reports(self, post: Post) -> Bool {
+  @stipend == post.funding.stipend
+    and @before.parish_id == post.placement.parish_id
+    and @before.house_id == post.placement.house_id
+    and post.funding.is_listed_in(@before.contributions)
+    and @flags.has(:no_parish) == (@after.parish_id is none)
+    and @flags.has(:no_house) == (@after.house_id is none)
+}
+
 pub fn Plan.of(draft: Draft, holdings: Holdings) -> Plan {
   claim result.churches.size == holdings.churches.size
     and result.houses.size == holdings.houses.size
@@ -73,6 +93,39 @@ pub fn Plan.of(draft: Draft, holdings: Holdings) -> Plan {
   claim every parish: ParishId {
     result.dissolved.has(parish)
       == (draft.predecessors.has(parish) and draft.successors.all(each => each.parish_id != parish))
+  }
+
+  // Everything goes where the draft says.
+  claim every i, church in holdings.churches {
+    result.churches[i] == ChurchMove {
+      id: church.id,
+      from: church.parish_id,
+      to: rules.church_goes_to(draft, church),
+    }
+  }
+
+  claim every i, house in holdings.houses {
+    result.houses[i] == HouseMove {
+      id: house.id,
+      from: house.parish_id,
+      to: rules.house_goes_to(draft, holdings.churches, house.id, house.parish_id),
+    }
+  }
+
+  claim every i, post in holdings.posts { result.posts[i].moves(post, draft, holdings.churches) }
+
+  // The office is shown each post as it stands, and is told of just what it will lack.
+  claim every i, post in holdings.posts { result.posts[i].reports(post) }
+
+  // No priest is put out of a house that the plan sends to the same parish, or is left with one
+  // that it sends elsewhere.
+  claim every i, post in holdings.posts {
+    every j, house in holdings.houses {
+      if post.placement == Placement { parish_id: house.parish_id, house_id: house.id } {
+        (result.posts[i].after.house_id == house.id)
+          == (result.houses[j].to is some(parish) and result.posts[i].after.parish_id == parish)
+      }
+    }
   }
 
   // Every priest is still paid in full, and no parish is billed twice for a post.
@@ -133,7 +186,8 @@ pub fn Plan.of(draft: Draft, holdings: Holdings) -> Plan {
 }
 
 fn change_of(succession: Succession, post: Post) -> PostChange {
-  claim result.id == post.id
+  claim result.id == post.id and result.reports(post)
+  claim result.moves(post, succession.terms.draft, succession.churches)
   claim funding.pays_exactly(result.after.contributions, post.funding.stipend)
   claim if result.after.parish_id is some(parish) { not succession.terms.dissolves(parish) }
 

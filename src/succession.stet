@@ -3,42 +3,76 @@ import ./access { ChurchId, HouseId, ParishId, PostId }
 import ./churches { Church }
 import ./division { Division, Heir }
 import ./draft { Draft }
+import ./rules
 
 // A draft, arranged for looking things up.
 pub type Terms {
+  pub readonly draft: ProofOnly<Draft>,
   pub readonly predecessors: Set<ParishId>,
-  pub readonly successors: Set<ParishId> = Set(),
-  pub readonly churches: Map<ChurchId, ParishId> = Map(),
-  pub readonly houses: Map<HouseId, ParishId> = Map(),
-  pub readonly posts: Map<PostId, ParishId> = Map(),
+  pub readonly successors: Set<ParishId>,
+  pub readonly churches: Map<ChurchId, ParishId>,
+  pub readonly houses: Map<HouseId, ParishId>,
+  pub readonly posts: Map<PostId, ParishId>,
 }
+  claim every parish: ParishId {
+    @predecessors.has(parish) == @draft.predecessors.has(parish)
+      and @successors.has(parish) == rules.is_successor(@draft, parish)
+  }
+
+  claim every id: ChurchId {
+    @churches.get(id) == rules.given_church(@draft.successors, id)
+  }
+  claim every id: HouseId { @houses.get(id) == rules.given_house(@draft.successors, id) }
+  claim every id: PostId { @posts.get(id) == rules.given_post(@draft.successors, id) }
   claim every _, parish in @churches { @successors.has(parish) }
   claim every _, parish in @houses { @successors.has(parish) }
   claim every _, parish in @posts { @successors.has(parish) }
 
 pub fn Terms.of(draft: Draft) -> Terms {
-  claim every parish: ParishId {
-    result.predecessors.has(parish) == draft.predecessors.has(parish)
-      and result.successors.has(parish) == draft.successors.any(each => each.parish_id == parish)
+  claim identical(result.draft, draft)
+
+  var successors = Set<ParishId>(), churches = Map<ChurchId, ParishId>()
+  var houses = Map<HouseId, ParishId>(), posts = Map<PostId, ParishId>()
+  for at, successor in draft.successors {
+    invariant every id: ChurchId {
+      churches.get(id) == rules.given_church(draft.successors[..at], id)
+    }
+
+    invariant every id: HouseId {
+      houses.get(id) == rules.given_house(draft.successors[..at], id)
+    }
+
+    invariant every id: PostId {
+      posts.get(id) == rules.given_post(draft.successors[..at], id)
+    }
+
+    _ = successors.add(successor.parish_id)
+    assign(edit churches, successor.churches, successor.parish_id)
+    assign(edit houses, successor.houses, successor.parish_id)
+    assign(edit posts, successor.posts, successor.parish_id)
   }
 
-  var terms = Terms { predecessors: Set.of(draft.predecessors) }
-  for successor in draft.successors {
-    _ = terms.successors.add(successor.parish_id)
-    for id in successor.churches { terms.churches[id] = successor.parish_id }
-    for id in successor.houses { terms.houses[id] = successor.parish_id }
-    for id in successor.posts { terms.posts[id] = successor.parish_id }
+  predecessors = Set.of(draft.predecessors)
+  Terms { draft: proof_only(draft), predecessors, successors, churches, houses, posts }
+}
+
+fn assign<K: Key + Copy + Owned>(edit assigned: Map<K, ParishId>, ids: [K], to: ParishId) {
+  claim every id: K {
+    assigned.get(id) == if ids.has(id) { some(to) } else { (old assigned).get(id) }
   }
 
-  terms
+  for id in ids { assigned[id] = to }
 }
 
 pub fn Terms.dissolves(self, parish: ParishId) -> Bool {
+  claim result == rules.dissolves(@draft, parish)
+
   @predecessors.has(parish) and not @successors.has(parish)
 }
 
 // A church that the draft doesn't assign stays where it is, if that parish continues.
 pub fn Terms.church_goes_to(self, church: Church) -> ParishId? {
+  claim result == rules.church_goes_to(@draft, church)
   claim if result is some(parish) { not @dissolves(parish) }
 
   if @churches.get(church.id) is some(parish) { return parish }
@@ -71,6 +105,9 @@ fn Terms.heirs_of(self, churches: [Church]) -> List<Heir> {
 
 // Returns the parish that takes every one of these churches, if there is one.
 fn Terms.sole_heir_of(self, churches: [Church]) -> ParishId? {
+  claim result == rules.sole_heir(@draft, churches)
+  claim if result is some(parish) { not @dissolves(parish) }
+
   heir = @church_goes_to(try churches.first())
   if churches.all(church => @church_goes_to(church) == heir) { heir } else { none }
 }
@@ -78,11 +115,16 @@ fn Terms.sole_heir_of(self, churches: [Church]) -> ParishId? {
 // The terms, with what follows from where each predecessor's churches go.
 pub type Succession {
   pub readonly terms: Terms,
+  pub readonly churches: ProofOnly<List<Church>>,
   sole_heirs: Map<ParishId, ParishId> = Map(),  // for a parish whose churches all go to one
 
   // A parish whose churches weigh nothing has no division.
   pub readonly divisions: Map<ParishId, Division> = Map(),
 }
+  claim every parish: ParishId {
+    @sole_heirs.get(parish) == rules.sole_heir(@terms.draft, rules.churches_of(@churches, parish))
+  }
+
   claim every _, heir in @sole_heirs { not @terms.dissolves(heir) }
   claim every _, division in @divisions {
     every heir in division.heirs { not @terms.dissolves(heir.parish_id) }
@@ -90,24 +132,42 @@ pub type Succession {
 
 // `churches` are all of the predecessors' churches.
 pub fn Succession.of(take terms: Terms, churches: [Church]) -> Succession {
+  claim identical(result.terms, terms) and identical(result.churches, churches)
+
   var sole_heirs = Map<ParishId, ParishId>(), divisions = Map<ParishId, Division>()
-  for parish, own_churches in churches.group_by(church => church.parish_id) {
+  by_parish = churches.group_by(church => church.parish_id)
+  prove every parish: ParishId {
+    identical(by_parish.get(parish) else [], rules.churches_of(churches, parish))
+  }
+
+  for parish, own_churches in by_parish {
+    invariant every each: ParishId {
+      sole_heirs.get(each)
+        == if _rest.has(each) {
+          none
+        } else {
+          rules.sole_heir(terms.draft, rules.churches_of(churches, each))
+        }
+    }
+
     if terms.sole_heir_of(own_churches) is some(heir) { sole_heirs[parish] = heir }
     if Division.among(terms.heirs_of(own_churches)) is some(division) {
       divisions[parish] = division
     }
   }
 
-  Succession { terms, sole_heirs, divisions }
+  Succession { terms, churches: proof_only(churches), sole_heirs, divisions }
 }
 
 pub fn Succession.house_goes_to(self, house: HouseId, from: ParishId) -> ParishId? {
+  claim result == rules.house_goes_to(@terms.draft, @churches, house, from)
   claim if result is some(parish) { not @terms.dissolves(parish) }
 
   @terms.houses.get(house) else @carried_to(from)
 }
 
 pub fn Succession.post_goes_to(self, post: PostId, from: ParishId) -> ParishId? {
+  claim result == rules.post_goes_to(@terms.draft, @churches, post, from)
   claim if result is some(parish) { not @terms.dissolves(parish) }
 
   @terms.posts.get(post) else @carried_to(from)
