@@ -14,23 +14,28 @@ pub spec fn dissolves(draft: Draft, parish: ParishId) -> Bool {
   draft.predecessors.has(parish) and not is_successor(draft, parish)
 }
 
-// Each of these three returns the successor that lists the thing, if one does.
-pub spec fn given_church(successors: [Successor], id: ChurchId) -> ParishId? {
+// Returns the successor that lists the id. If several did it would be the last, but
+// `each_gets_what_it_lists` shows that they can't.
+spec fn lister_of<T: Exact>(
+  successors: [Successor],
+  list: fn(Successor) -> List<T>,
+  id: T,
+) -> ParishId? {
   last = successors.last() else return none
-  if last.churches.has(id) { return last.parish_id }
-  given_church(successors[..successors.size - 1], id)
+  if list(last).has(id) { return last.parish_id }
+  lister_of(successors[..successors.size - 1], list, id)
+}
+
+pub spec fn given_church(successors: [Successor], id: ChurchId) -> ParishId? {
+  lister_of(successors, each => each.churches, id)
 }
 
 pub spec fn given_house(successors: [Successor], id: HouseId) -> ParishId? {
-  last = successors.last() else return none
-  if last.houses.has(id) { return last.parish_id }
-  given_house(successors[..successors.size - 1], id)
+  lister_of(successors, each => each.houses, id)
 }
 
 pub spec fn given_post(successors: [Successor], id: PostId) -> ParishId? {
-  last = successors.last() else return none
-  if last.posts.has(id) { return last.parish_id }
-  given_post(successors[..successors.size - 1], id)
+  lister_of(successors, each => each.posts, id)
 }
 
 pub spec fn church_goes_to(draft: Draft, church: Church) -> ParishId? {
@@ -73,4 +78,47 @@ pub spec fn post_goes_to(
 ) -> ParishId? {
   parish = from else return none
   given_post(draft.successors, id) else carried_to(draft, churches, parish)
+}
+
+// ## Lemmas
+
+// A draft can't list anything twice, so no successor's list is overruled by another's.
+pub proof fn each_gets_what_it_lists(draft: Draft) {
+  claim every each in draft.successors {
+    (every id in each.churches { given_church(draft.successors, id) == each.parish_id })
+      and (every id in each.houses { given_house(draft.successors, id) == each.parish_id })
+      and (every id in each.posts { given_post(draft.successors, id) == each.parish_id })
+  }
+
+  lister_is_unique(draft.successors, each => each.churches)
+  lister_is_unique(draft.successors, each => each.houses)
+  lister_is_unique(draft.successors, each => each.posts)
+}
+
+proof fn lister_is_unique<T: Exact>(successors: [Successor], list: fn(Successor) -> List<T>) {
+  require successors.flat_map(list).all_distinct(id => id)
+  claim every each in successors {
+    every id in list(each) { lister_of(successors, list, id) == each.parish_id }
+  }
+
+  if successors.last() is some(last) {
+    earlier = successors[..successors.size - 1]
+    flat_map_join(earlier, [last], list)
+    prove identical(earlier + [last], successors)
+    distinct_parts(earlier.flat_map(list), list(last))
+    lister_is_unique(earlier, list)
+    prove every each in earlier {
+      every id in list(each) { earlier.flat_map(list).has(id) }
+    }
+  }
+}
+
+proof fn distinct_parts<T: Exact>(a: [T], b: [T]) {
+  require (a + b).all_distinct(x => x)
+  claim a.all_distinct(x => x)
+  claim every x in a { not b.has(x) }
+
+  prove every i in 0..a.size {
+    every j in 0..b.size { (a + b)[i] != (a + b)[a.size + j] }
+  }
 }
