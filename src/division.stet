@@ -7,9 +7,34 @@ pub data Heir { parish_id: ParishId, weight: Size }
 
 pub type Division { pub readonly heirs: List<Heir> }
   claim @heirs.sum(heir => heir.weight) > 0
+  claim @heirs.all_distinct(heir => heir.parish_id)
+
+// An exact fraction, for claims.
+pub spec data Portion { part: Int, whole: Int }
+
+pub spec fn Portion.kept(is_kept: Bool) -> Portion {
+  Portion { part: if is_kept { 1 } else { 0 }, whole: 1 }
+}
+
+pub spec fn Portion.rounded_down(self, cents: Int) -> Int {
+  if @whole <= 0 { 0 } else { cents * @part / @whole }
+}
+
+pub spec fn Portion.rounded_up(self, cents: Int) -> Int {
+  if @whole <= 0 { 0 } else { (cents * @part + @whole - 1) / @whole }
+}
+
+pub spec fn weight_of(heirs: [Heir], parish: ParishId) -> Int {
+  heirs.sum(heir => if heir.parish_id == parish { heir.weight } else { 0 })
+}
+
+pub spec fn Division.portion(self, parish: ParishId) -> Portion {
+  Portion { part: weight_of(@heirs, parish), whole: @heirs.sum(heir => heir.weight) }
+}
 
 // Returns none if there's no weight to divide by.
 pub fn Division.among(take heirs: List<Heir>) -> Division? {
+  proved require heirs.all_distinct(heir => heir.parish_id)
   claim (result is none) == heirs.all(heir => heir.weight == 0)
   claim if result is some(division) { division.heirs == heirs }
 
@@ -30,7 +55,43 @@ pub fn Division.split(self, amount: Amount) -> List<Contribution> {
       and -whole < result[i].amount.units * whole - amount.units * heir.weight < whole
   }
 
+  claim every parish: ParishId {
+    @portion(parish).rounded_down(amount.units)
+      <= funding.paid_by(result, parish)
+      <= @portion(parish).rounded_up(amount.units)
+  } by {
+    parts_are_rounded(self, amount.units, result, parish)
+  }
+
   parts = amount.split_by_weights(@heirs.map(heir => Int(heir.weight)))
     else panic("a division has some weight")
   List.filled_by(parts.size, i => Contribution { parish_id: @heirs[i].parish_id, amount: parts[i] })
+}
+
+proof fn parts_are_rounded(
+  division: Division,
+  cents: Int,
+  parts: [Contribution],
+  parish: ParishId,
+) {
+  spec whole = division.heirs.sum(heir => heir.weight)
+
+  require cents >= 0, parts.size == division.heirs.size
+  require every i, heir in division.heirs {
+    parts[i].parish_id == heir.parish_id
+      and -whole < parts[i].amount.units * whole - cents * heir.weight < whole
+  }
+
+  claim division.portion(parish).rounded_down(cents)
+    <= funding.paid_by(parts, parish)
+    <= division.portion(parish).rounded_up(cents)
+
+  if division.heirs.find_where(heir => heir.parish_id == parish) is some(at) {
+    only_key(division.heirs, heir => heir.parish_id, at)
+    prove weight_of(division.heirs, parish) == division.heirs[at].weight
+    prove funding.paid_by(parts, parish) == parts[at].amount.units
+  } else {
+    prove weight_of(division.heirs, parish) == 0
+    prove funding.paid_by(parts, parish) == 0
+  }
 }

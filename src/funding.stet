@@ -2,7 +2,7 @@
 import json { Json }
 import sql { Row }
 import ./access { ParishId }
-import ./division { Division }
+import ./division { Division, Portion }
 
 pub type Money = Decimal(2)
 
@@ -63,6 +63,7 @@ pub spec fn Funding.is_listed_in(self, contributions: [Contribution]) -> Bool {
 // In order of parish.
 pub fn Funding.contributions(self) -> List<Contribution> {
   claim @is_listed_in(result)
+  claim every parish: ParishId { paid_by(result, parish) == share_in(@shares, parish) }
 
   @shares
     .map((parish_id, amount) => Contribution { parish_id, amount })
@@ -73,7 +74,7 @@ pub spec fn share_in(shares: Map<ParishId, Amount>, parish: ParishId) -> Int {
   if shares.get(parish) is some(share) { share.units } else { 0 }
 }
 
-spec fn paid_by(parts: [Contribution], parish: ParishId) -> Int {
+pub spec fn paid_by(parts: [Contribution], parish: ParishId) -> Int {
   parts.sum(part => if part.parish_id == parish { part.amount.units } else { 0 })
 }
 
@@ -87,6 +88,16 @@ pub spec fn inherits(
   division.heirs.any(heir => heir.parish_id == parish)
 }
 
+// How much of what `funder` pays falls to `parish`.
+pub spec fn portion_in(
+  divisions: Map<ParishId, Division>,
+  funder: ParishId,
+  parish: ParishId,
+) -> Portion {
+  division = divisions.get(funder) else return Portion.kept(funder == parish)
+  division.portion(parish)
+}
+
 // Returns the funding once each funder that has a division has passed its share to its heirs. Any
 // other funder keeps its share, and a parish that's given several parts pays their sum.
 pub fn Funding.redistributed(self, divisions: Map<ParishId, Division>) -> Funding {
@@ -95,6 +106,14 @@ pub fn Funding.redistributed(self, divisions: Map<ParishId, Division>) -> Fundin
   claim every parish: ParishId {
     share_in(result.shares, parish) == @shares.entry_list()
       .sum(share => paid_by(parts_of(share.key, share.value, divisions), parish))
+  }
+
+  claim every parish: ParishId {
+    @shares.entry_list()
+        .sum(share => portion_in(divisions, share.key, parish).rounded_down(share.value.units))
+      <= share_in(result.shares, parish)
+      <= @shares.entry_list()
+        .sum(share => portion_in(divisions, share.key, parish).rounded_up(share.value.units))
   }
 
   // Nobody pays who doesn't inherit from an earlier funder.
@@ -144,6 +163,11 @@ fn parts_of(
 ) -> List<Contribution> {
   claim result.sum(part => part.amount.units) == share.units
   claim every part in result { inherits(divisions, funder, part.parish_id) }
+  claim every parish: ParishId {
+    portion_in(divisions, funder, parish).rounded_down(share.units)
+      <= paid_by(result, parish)
+      <= portion_in(divisions, funder, parish).rounded_up(share.units)
+  }
 
   division = divisions.get(funder) else return [Contribution { parish_id: funder, amount: share }]
   division.split(share)

@@ -134,6 +134,37 @@ pub fn Plan.of(draft: Draft, holdings: Holdings) -> Plan {
       and funding.pays_exactly(result.posts[i].after.contributions, post.funding.stipend)
   }
 
+  // Each parish pays its fair part, by the weights of the churches that it takes.
+  claim every i, post in holdings.posts {
+    every parish: ParishId {
+      rules.pays_fair_part(
+        draft,
+        holdings.churches,
+        post.funding,
+        result.posts[i].after.contributions,
+        parish,
+      )
+    }
+  }
+
+  // A parish that the scheme doesn't name pays what it did, to the cent.
+  claim every i, post in holdings.posts {
+    every parish: ParishId {
+      if rules.is_outsider(draft, holdings.churches, parish) {
+        funding.paid_by(result.posts[i].after.contributions, parish)
+          == funding.share_in(post.funding.shares, parish)
+      }
+    }
+  } by {
+    rules.outsider_pays_the_same(
+      draft,
+      holdings.churches,
+      post.funding,
+      result.posts[i].after.contributions,
+      parish,
+    )
+  }
+
   // Unless there's an obstacle, no priest, house or church is stranded.
   claim every i, post in holdings.posts {
     if result.obstacles.is_empty() and post.is_occupied {
@@ -189,6 +220,12 @@ fn change_of(succession: Succession, post: Post) -> PostChange {
   claim result.id == post.id and result.reports(post)
   claim result.moves(post, succession.terms.draft, succession.churches)
   claim funding.pays_exactly(result.after.contributions, post.funding.stipend)
+  claim every parish: ParishId {
+    rules.pays_fair_part(
+      succession.terms.draft, succession.churches, post.funding, result.after.contributions, parish,
+    )
+  }
+
   claim if result.after.parish_id is some(parish) { not succession.terms.dissolves(parish) }
 
   placement = placement_after(succession, post)

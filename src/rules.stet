@@ -2,7 +2,9 @@
 // mustn't call the planning code, or one slip would change both.
 import ./access { ChurchId, HouseId, ParishId, PostId }
 import ./churches { Church }
+import ./division { Portion }
 import ./draft { Draft, Successor }
+import ./funding { Contribution, Funding }
 
 // ## Where things go
 
@@ -21,6 +23,8 @@ spec fn lister_of<T: Exact>(
   list: fn(Successor) -> List<T>,
   id: T,
 ) -> ParishId? {
+  claim if result is some(parish) { successors.any(each => each.parish_id == parish) }
+
   last = successors.last() else return none
   if list(last).has(id) { return last.parish_id }
   lister_of(successors[..successors.size - 1], list, id)
@@ -80,6 +84,54 @@ pub spec fn post_goes_to(
   given_post(draft.successors, id) else carried_to(draft, churches, parish)
 }
 
+// ## Who pays
+
+// The weight of those of these churches that go to the parish.
+pub spec fn weight_taken(draft: Draft, churches: [Church], parish: ParishId) -> Int {
+  churches.sum(church => if church_goes_to(draft, church) == parish { church.weight } else { 0 })
+}
+
+// The weight of those that go anywhere, which is all of them unless the scheme is blocked.
+pub spec fn weight_placed(draft: Draft, churches: [Church]) -> Int {
+  churches.sum(church => if church_goes_to(draft, church) is none { 0 } else { church.weight })
+}
+
+// How much of a funder's share falls to a parish. It's in proportion to the weight that the parish
+// takes of the funder's churches, and if there's no weight, the funder keeps the share.
+pub spec fn portion(
+  draft: Draft,
+  churches: [Church],
+  funder: ParishId,
+  parish: ParishId,
+) -> Portion {
+  own = churches_of(churches, funder)
+  if weight_placed(draft, own) == 0 { return Portion.kept(funder == parish) }
+  Portion { part: weight_taken(draft, own, parish), whole: weight_placed(draft, own) }
+}
+
+// The parish pays its portion of each earlier share, with each rounded down or up to the cent.
+pub spec fn pays_fair_part(
+  draft: Draft,
+  churches: [Church],
+  before: Funding,
+  after: [Contribution],
+  parish: ParishId,
+) -> Bool {
+  shares = before.shares.entry_list()
+  least =
+    shares.sum(share => portion(draft, churches, share.key, parish).rounded_down(share.value.units))
+  most =
+    shares.sum(share => portion(draft, churches, share.key, parish).rounded_up(share.value.units))
+  least <= funding.paid_by(after, parish) <= most
+}
+
+// The draft doesn't name it, and the plan is shown none of its churches.
+pub spec fn is_outsider(draft: Draft, churches: [Church], parish: ParishId) -> Bool {
+  not draft.predecessors.has(parish)
+    and not is_successor(draft, parish)
+    and churches.all(church => church.parish_id != parish)
+}
+
 // ## Lemmas
 
 // A draft can't list anything twice, so no successor's list is overruled by another's.
@@ -121,4 +173,37 @@ proof fn distinct_parts<T: Exact>(a: [T], b: [T]) {
   prove every i in 0..a.size {
     every j in 0..b.size { (a + b)[i] != (a + b)[a.size + j] }
   }
+}
+
+// An outsider's fair part is all of its own share, and none of anyone else's.
+pub proof fn outsider_pays_the_same(
+  draft: Draft,
+  churches: [Church],
+  before: Funding,
+  after: [Contribution],
+  parish: ParishId,
+) {
+  require is_outsider(draft, churches, parish),
+    pays_fair_part(draft, churches, before, after, parish)
+  claim funding.paid_by(after, parish) == funding.share_in(before.shares, parish)
+
+  prove every church in churches { church_goes_to(draft, church) != parish }
+  prove churches_of(churches, parish).size == 0
+  prove every funder: ParishId {
+    weight_taken(draft, churches_of(churches, funder), parish) == 0
+  }
+
+  shares = before.shares.entry_list()
+  prove every share in shares {
+    portion(draft, churches, share.key, parish).rounded_down(share.value.units)
+      == if share.key == parish { share.value.units } else { 0 }
+  }
+
+  prove every share in shares {
+    portion(draft, churches, share.key, parish).rounded_up(share.value.units)
+      == if share.key == parish { share.value.units } else { 0 }
+  }
+
+  prove shares.sum(share => if share.key == parish { share.value.units } else { 0 })
+    == funding.share_in(before.shares, parish)
 }

@@ -3,6 +3,7 @@ import ./access { ChurchId, HouseId, ParishId, PostId }
 import ./churches { Church }
 import ./division { Division, Heir }
 import ./draft { Draft }
+import ./funding
 import ./rules
 
 // A draft, arranged for looking things up.
@@ -79,21 +80,27 @@ pub fn Terms.church_goes_to(self, church: Church) -> ParishId? {
   if @dissolves(church.parish_id) { none } else { church.parish_id }
 }
 
-spec fn Terms.weight_taken(self, churches: [Church], parish: ParishId) -> Int {
-  churches.sum(church => if @church_goes_to(church) == parish { church.weight } else { 0 })
-}
-
 // Returns the parishes that take any of these churches, in order of id, so that the order of a
 // draft doesn't decide who pays an odd cent.
 fn Terms.heirs_of(self, churches: [Church]) -> List<Heir> {
   claim every heir in result { not @dissolves(heir.parish_id) }
-  claim every heir in result { heir.weight == @weight_taken(churches, heir.parish_id) }
+  claim every heir in result {
+    heir.weight == rules.weight_taken(@draft, churches, heir.parish_id)
+  }
+
+  claim result.all_distinct(heir => heir.parish_id)
+  claim result.sum(heir => heir.weight) == rules.weight_placed(@draft, churches)
+  claim every parish: ParishId {
+    division.weight_of(result, parish) == rules.weight_taken(@draft, churches, parish)
+  }
 
   var weights = Map<ParishId, Size>()
   for at, church in churches {
     invariant every parish: ParishId {
-      (weights.get(parish) else 0) == @weight_taken(churches[..at], parish)
+      (weights.get(parish) else 0) == rules.weight_taken(@draft, churches[..at], parish)
     }
+
+    invariant weights.values().sum() == rules.weight_placed(@draft, churches[..at])
 
     if @church_goes_to(church) is some(parish) { weights.get_or_insert(parish, 0) += church.weight }
   }
@@ -125,6 +132,13 @@ pub type Succession {
     @sole_heirs.get(parish) == rules.sole_heir(@terms.draft, rules.churches_of(@churches, parish))
   }
 
+  claim every funder: ParishId {
+    every parish: ParishId {
+      funding.portion_in(@divisions, funder, parish)
+        == rules.portion(@terms.draft, @churches, funder, parish)
+    }
+  }
+
   claim every _, heir in @sole_heirs { not @terms.dissolves(heir) }
   claim every _, division in @divisions {
     every heir in division.heirs { not @terms.dissolves(heir.parish_id) }
@@ -148,6 +162,17 @@ pub fn Succession.of(take terms: Terms, churches: [Church]) -> Succession {
         } else {
           rules.sole_heir(terms.draft, rules.churches_of(churches, each))
         }
+    }
+
+    invariant every funder: ParishId {
+      if _rest.has(funder) {
+        not divisions.has(funder)
+      } else {
+        every each: ParishId {
+          funding.portion_in(divisions, funder, each)
+            == rules.portion(terms.draft, churches, funder, each)
+        }
+      }
     }
 
     if terms.sole_heir_of(own_churches) is some(heir) { sole_heirs[parish] = heir }
