@@ -16,6 +16,7 @@ pub Contribution is Row
 // The shares are keyed by parish, so none can appear twice.
 pub type Funding { pub readonly stipend: Amount, pub readonly shares: Map<ParishId, Amount> }
   claim @shares.values().sum(share => share.units) == @stipend.units
+  claim every _, share in @shares { share > 0 }
 
 pub type FundingError = repeated_funder(ParishId) | empty_contribution(ParishId) | wrong_total
 
@@ -57,7 +58,9 @@ pub spec fn pays_exactly(contributions: [Contribution], stipend: Amount) -> Bool
 pub spec fn Funding.is_listed_in(self, contributions: [Contribution]) -> Bool {
   pays_exactly(contributions, @stipend)
     and contributions.size == @shares.size
-    and every each in contributions { @shares.get(each.parish_id) == each.amount }
+    and every each in contributions {
+      each.amount > 0 and @shares.get(each.parish_id) == each.amount
+    }
 }
 
 // In order of parish.
@@ -182,6 +185,10 @@ fn add_parts(edit shares: Map<ParishId, Amount>, parts: [Contribution]) {
     == (old shares).values().sum(share => share.units) + parts.sum(part => part.amount.units)
   claim every parish, _ in shares {
     (old shares).has(parish) or parts.any(part => part.parish_id == parish)
+  }
+
+  claim if every _, share in old shares { share > 0 } {
+    every _, share in shares { share > 0 }
   }
 
   for at, part in parts {

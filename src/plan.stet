@@ -132,6 +132,7 @@ pub fn Plan.of(draft: Draft, holdings: Holdings) -> Plan {
   claim every i, post in holdings.posts {
     result.posts[i].id == post.id
       and funding.pays_exactly(result.posts[i].after.contributions, post.funding.stipend)
+      and result.posts[i].after.contributions.all(each => each.amount > 0)
   }
 
   // Each parish pays its fair part, by the weights of the churches that it takes.
@@ -163,6 +164,11 @@ pub fn Plan.of(draft: Draft, holdings: Holdings) -> Plan {
       result.posts[i].after.contributions,
       parish,
     )
+  }
+
+  // It lists every real obstacle, and no other.
+  claim every obstacle: Obstacle {
+    result.obstacles.has(obstacle) == rules.is_obstacle(draft, holdings, obstacle)
   }
 
   // Unless there's an obstacle, no priest, house or church is stranded.
@@ -212,6 +218,28 @@ pub fn Plan.of(draft: Draft, holdings: Holdings) -> Plan {
     posts: holdings.posts.map(post => change_of(succession, post)),
   }
 
+  prove every i, post in holdings.posts {
+    every parish in plan.dissolved {
+      plan.posts[i].after.contributions.any(each => each.parish_id == parish)
+        == (post.funding.shares.has(parish)
+          and rules.weight_placed(draft, rules.churches_of(holdings.churches, parish)) == 0)
+    }
+  } by {
+    rules.dissolved_funder_has_no_weight(
+      draft,
+      holdings.churches,
+      post.funding,
+      plan.posts[i].after.contributions,
+      parish,
+    )
+  }
+
+  prove every obstacle: Obstacle {
+    plan.leaves_behind(holdings.posts, obstacle) == rules.is_stranded(draft, holdings, obstacle)
+  } by {
+    cases obstacle.kind
+  }
+
   plan.obstacles += stranded(plan, holdings.posts)
   plan
 }
@@ -220,6 +248,7 @@ fn change_of(succession: Succession, post: Post) -> PostChange {
   claim result.id == post.id and result.reports(post)
   claim result.moves(post, succession.terms.draft, succession.churches)
   claim funding.pays_exactly(result.after.contributions, post.funding.stipend)
+  claim result.after.contributions.all(each => each.amount > 0)
   claim every parish: ParishId {
     rules.pays_fair_part(
       succession.terms.draft, succession.churches, post.funding, result.after.contributions, parish,
@@ -264,6 +293,12 @@ fn standing(placement: Placement, funding: Funding) -> Standing {
 
 // Finds what the draft names but has no power over.
 fn wrong_names(terms: Terms, holdings: Holdings) -> List<Obstacle> {
+  claim every obstacle: Obstacle {
+    result.has(obstacle) == rules.is_wrong_name(terms.draft, holdings, obstacle)
+  } by {
+    cases obstacle.kind
+  }
+
   churches = Set.of(holdings.churches.map(church => church.id))
   houses = Set.of(holdings.houses.map(house => house.id))
   posts = Set.of(
@@ -274,36 +309,85 @@ fn wrong_names(terms: Terms, holdings: Holdings) -> List<Obstacle> {
 
   var found = List<Obstacle>()
   for id in terms.predecessors.union(terms.successors) {
+    invariant every each in found { rules.is_wrong_name(terms.draft, holdings, each) }
+
     if not holdings.active_parishes.has(id) {
       found.push(Obstacle { kind: :parish_not_active, id: id.value })
     }
   }
 
   for id, _ in terms.churches {
+    invariant every each in found { rules.is_wrong_name(terms.draft, holdings, each) }
+
     if not churches.has(id) {
       found.push(Obstacle { kind: :church_not_in_scheme, id: id.value })
     }
   }
 
   for id, _ in terms.houses {
+    invariant every each in found { rules.is_wrong_name(terms.draft, holdings, each) }
+
     if not houses.has(id) {
       found.push(Obstacle { kind: :house_not_in_scheme, id: id.value })
     }
   }
 
   for id, _ in terms.posts {
+    invariant every each in found { rules.is_wrong_name(terms.draft, holdings, each) }
+
     if not posts.has(id) {
       found.push(Obstacle { kind: :post_not_in_scheme, id: id.value })
+    }
+  }
+
+  prove every id: ParishId {
+    if (terms.predecessors.has(id) or terms.successors.has(id))
+        and not holdings.active_parishes.has(id) {
+      found.has(Obstacle { kind: :parish_not_active, id: id.value })
+    }
+  }
+
+  prove every id: ChurchId {
+    if terms.churches.has(id) and not churches.has(id) {
+      found.has(Obstacle { kind: :church_not_in_scheme, id: id.value })
+    }
+  }
+
+  prove every id: HouseId {
+    if terms.houses.has(id) and not houses.has(id) {
+      found.has(Obstacle { kind: :house_not_in_scheme, id: id.value })
+    }
+  }
+
+  prove every id: PostId {
+    if terms.posts.has(id) and not posts.has(id) {
+      found.has(Obstacle { kind: :post_not_in_scheme, id: id.value })
     }
   }
 
   found
 }
 
+spec fn Plan.leaves_behind(self, posts: [Post], obstacle: Obstacle) -> Bool {
+  id = obstacle.id
+  match obstacle.kind {
+    :church_without_successor =>
+      @churches.any(church => church.id.value == id and church.to is none)
+    :house_without_successor => @houses.any(house => house.id.value == id and house.to is none)
+    :post_without_successor => any i in 0..min(posts.size, @posts.size) {
+      @posts[i].id.value == id and posts[i].is_occupied and @posts[i].after.parish_id is none
+    }
+    :parish_without_weight => @dissolved.has(ParishId(id))
+      and @posts.any(post => post.after.contributions.any(each => each.parish_id == ParishId(id)))
+    else => false
+  }
+}
+
 // Finds what the plan would leave behind in a dissolved parish. A vacant post doesn't count, since
 // it can be left with no parish.
 fn stranded(plan: Plan, posts: [Post]) -> List<Obstacle> {
   require posts.size == plan.posts.size
+  claim every obstacle: Obstacle { result.has(obstacle) == plan.leaves_behind(posts, obstacle) }
   claim every church in plan.churches {
     if result.is_empty() { church.to is not none }
   }

@@ -5,6 +5,7 @@ import ./churches { Church }
 import ./division { Portion }
 import ./draft { Draft, Successor }
 import ./funding { Contribution, Funding }
+import ./plan { Holdings, Obstacle }
 
 // ## Where things go
 
@@ -132,6 +133,54 @@ pub spec fn is_outsider(draft: Draft, churches: [Church], parish: ParishId) -> B
     and churches.all(church => church.parish_id != parish)
 }
 
+// ## What stops a scheme
+
+// README.md has this as a table.
+pub spec fn is_obstacle(draft: Draft, holdings: Holdings, obstacle: Obstacle) -> Bool {
+  is_wrong_name(draft, holdings, obstacle) or is_stranded(draft, holdings, obstacle)
+}
+
+pub spec fn is_wrong_name(draft: Draft, holdings: Holdings, obstacle: Obstacle) -> Bool {
+  id = obstacle.id
+  match obstacle.kind {
+    :parish_not_active => (draft.predecessors.has(ParishId(id))
+        or is_successor(draft, ParishId(id)))
+      and not holdings.active_parishes.has(ParishId(id))
+    :church_not_in_scheme => given_church(draft.successors, ChurchId(id)) is not none
+      and not holdings.churches.any(church => church.id == ChurchId(id))
+    :house_not_in_scheme => given_house(draft.successors, HouseId(id)) is not none
+      and not holdings.houses.any(house => house.id == HouseId(id))
+    :post_not_in_scheme => given_post(draft.successors, PostId(id)) is not none
+      and not holdings.posts.any(
+        post => post.id == PostId(id)
+          and post.placement.parish_id is some(parish)
+          and draft.predecessors.has(parish)
+      )
+    else => false
+  }
+}
+
+pub spec fn is_stranded(draft: Draft, holdings: Holdings, obstacle: Obstacle) -> Bool {
+  (id, churches) = (obstacle.id, holdings.churches)
+  match obstacle.kind {
+    :church_without_successor =>
+      churches.any(church => church.id.value == id and church_goes_to(draft, church) is none)
+    :house_without_successor => holdings.houses.any(
+      house => house.id.value == id
+        and house_goes_to(draft, churches, house.id, house.parish_id) is none
+    )
+    :post_without_successor => holdings.posts.any(
+      post => post.id.value == id
+        and post.is_occupied
+        and post_goes_to(draft, churches, post.id, post.placement.parish_id) is none
+    )
+    :parish_without_weight => dissolves(draft, ParishId(id))
+      and weight_placed(draft, churches_of(churches, ParishId(id))) == 0
+      and holdings.posts.any(post => post.funding.shares.has(ParishId(id)))
+    else => false
+  }
+}
+
 // ## Lemmas
 
 // A draft can't list anything twice, so no successor's list is overruled by another's.
@@ -189,6 +238,43 @@ pub proof fn outsider_pays_the_same(
 
   prove every church in churches { church_goes_to(draft, church) != parish }
   prove churches_of(churches, parish).size == 0
+
+  pays_without_churches(draft, churches, before, after, parish)
+}
+
+// A dissolved parish is left as a funder only if it has no weight to divide its share by.
+pub proof fn dissolved_funder_has_no_weight(
+  draft: Draft,
+  churches: [Church],
+  before: Funding,
+  after: [Contribution],
+  parish: ParishId,
+) {
+  require dissolves(draft, parish), pays_fair_part(draft, churches, before, after, parish)
+  require every each in after { each.amount > 0 }
+  claim after.any(each => each.parish_id == parish)
+    == (before.shares.has(parish) and weight_placed(draft, churches_of(churches, parish)) == 0)
+
+  pays_without_churches(draft, churches, before, after, parish)
+  prove after.any(each => each.parish_id == parish) == (funding.paid_by(after, parish) > 0)
+}
+
+// A parish that takes no church pays none of another's share, and keeps its own only if there's no
+// weight to pass it on by.
+proof fn pays_without_churches(
+  draft: Draft,
+  churches: [Church],
+  before: Funding,
+  after: [Contribution],
+  parish: ParishId,
+) {
+  require every church in churches { church_goes_to(draft, church) != parish }
+  require pays_fair_part(draft, churches, before, after, parish)
+
+  spec keeps = weight_placed(draft, churches_of(churches, parish)) == 0
+  claim funding.paid_by(after, parish)
+    == if keeps { funding.share_in(before.shares, parish) } else { 0 }
+
   prove every funder: ParishId {
     weight_taken(draft, churches_of(churches, funder), parish) == 0
   }
@@ -196,12 +282,12 @@ pub proof fn outsider_pays_the_same(
   shares = before.shares.entry_list()
   prove every share in shares {
     portion(draft, churches, share.key, parish).rounded_down(share.value.units)
-      == if share.key == parish { share.value.units } else { 0 }
+      == if keeps and share.key == parish { share.value.units } else { 0 }
   }
 
   prove every share in shares {
     portion(draft, churches, share.key, parish).rounded_up(share.value.units)
-      == if share.key == parish { share.value.units } else { 0 }
+      == if keeps and share.key == parish { share.value.units } else { 0 }
   }
 
   prove shares.sum(share => if share.key == parish { share.value.units } else { 0 })
