@@ -171,6 +171,11 @@ pub fn Plan.of(draft: Draft, holdings: Holdings) -> Plan {
     result.obstacles.has(obstacle) == rules.is_obstacle(draft, holdings, obstacle)
   }
 
+  // A sound scheme is never blocked.
+  claim if rules.is_sound(draft, holdings) { result.obstacles.is_empty() } by {
+    rules.sound_draft_has_no_obstacle(draft, holdings)
+  }
+
   // Unless there's an obstacle, no priest, house or church is stranded.
   claim every i, post in holdings.posts {
     if result.obstacles.is_empty() and post.is_occupied {

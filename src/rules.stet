@@ -5,7 +5,7 @@ import ./churches { Church }
 import ./division { Portion }
 import ./draft { Draft, Successor }
 import ./funding { Contribution, Funding }
-import ./plan { Holdings, Obstacle }
+import ./plan { Holdings, Obstacle, Post }
 
 // ## Where things go
 
@@ -25,6 +25,7 @@ spec fn lister_of<T: Exact>(
   id: T,
 ) -> ParishId? {
   claim if result is some(parish) { successors.any(each => each.parish_id == parish) }
+  claim (result is none) == successors.all(each => not list(each).has(id))
 
   last = successors.last() else return none
   if list(last).has(id) { return last.parish_id }
@@ -152,9 +153,7 @@ pub spec fn is_wrong_name(draft: Draft, holdings: Holdings, obstacle: Obstacle) 
       and not holdings.houses.any(house => house.id == HouseId(id))
     :post_not_in_scheme => given_post(draft.successors, PostId(id)) is not none
       and not holdings.posts.any(
-        post => post.id == PostId(id)
-          and post.placement.parish_id is some(parish)
-          and draft.predecessors.has(parish)
+        post => post.id == PostId(id) and belongs_to_predecessor(draft, post)
       )
     else => false
   }
@@ -179,6 +178,55 @@ pub spec fn is_stranded(draft: Draft, holdings: Holdings, obstacle: Obstacle) ->
       and holdings.posts.any(post => post.funding.shares.has(ParishId(id)))
     else => false
   }
+}
+
+// All that the office could be asked to do. It's worded without the obstacles, as a check on them.
+pub spec fn is_sound(draft: Draft, holdings: Holdings) -> Bool {
+  names_only_its_own(draft, holdings) and provides_for_everything(draft, holdings)
+}
+
+spec fn names_only_its_own(draft: Draft, holdings: Holdings) -> Bool {
+  draft.predecessors.all(parish => holdings.active_parishes.has(parish))
+    and every each in draft.successors {
+      holdings.active_parishes.has(each.parish_id)
+        and each.churches.all(id => holdings.churches.any(church => church.id == id))
+        and each.houses.all(id => holdings.houses.any(house => house.id == id))
+        and each.posts.all(
+          id => holdings.posts.any(post => post.id == id and belongs_to_predecessor(draft, post))
+        )
+    }
+}
+
+spec fn belongs_to_predecessor(draft: Draft, post: Post) -> Bool {
+  post.placement.parish_id is some(parish) and draft.predecessors.has(parish)
+}
+
+spec fn provides_for_everything(draft: Draft, holdings: Holdings) -> Bool {
+  successors = draft.successors
+  has_churches = every church in holdings.churches {
+    if dissolves(draft, church.parish_id) { successors.any(each => each.churches.has(church.id)) }
+  }
+
+  has_houses = every house in holdings.houses {
+    if dissolves(draft, house.parish_id) { successors.any(each => each.houses.has(house.id)) }
+  }
+
+  has_priests = every post in holdings.posts {
+    if post.is_occupied {
+      post.placement.parish_id is some(parish)
+        and (not dissolves(draft, parish) or successors.any(each => each.posts.has(post.id)))
+    }
+  }
+
+  has_weights = every post in holdings.posts {
+    every funder, _ in post.funding.shares {
+      if dissolves(draft, funder) {
+        holdings.churches.any(church => church.parish_id == funder and church.weight > 0)
+      }
+    }
+  }
+
+  has_churches and has_houses and has_priests and has_weights
 }
 
 // ## Lemmas
@@ -292,4 +340,16 @@ proof fn pays_without_churches(
 
   prove shares.sum(share => if share.key == parish { share.value.units } else { 0 })
     == funding.share_in(before.shares, parish)
+}
+
+pub proof fn sound_draft_has_no_obstacle(draft: Draft, holdings: Holdings) {
+  require is_sound(draft, holdings)
+  claim every obstacle: Obstacle { not is_obstacle(draft, holdings, obstacle) } by {
+    cases obstacle.kind
+  }
+
+  prove every church in holdings.churches { church_goes_to(draft, church) is not none }
+  prove every church in holdings.churches {
+    weight_placed(draft, churches_of(holdings.churches, church.parish_id)) >= church.weight
+  }
 }
