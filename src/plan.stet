@@ -300,77 +300,81 @@ fn standing(placement: Placement, funding: Funding) -> Standing {
 fn wrong_names(terms: Terms, holdings: Holdings) -> List<Obstacle> {
   claim every obstacle: Obstacle {
     result.has(obstacle) == rules.is_wrong_name(terms.draft, holdings, obstacle)
-  } by {
-    cases obstacle.kind
   }
 
-  churches = Set.of(holdings.churches.map(church => church.id))
-  houses = Set.of(holdings.houses.map(house => house.id))
-  posts = Set.of(
+  parishes = inactive_parishes(terms, holdings).map(id => id.value)
+  churches = foreign_churches(terms, holdings).map(id => id.value)
+  houses = foreign_houses(terms, holdings).map(id => id.value)
+  posts = foreign_posts(terms, holdings).map(id => id.value)
+  prove every id: Int {
+    parishes.has(id) == rules.is_inactive(terms.draft, holdings, ParishId(id))
+  }
+
+  prove every id: Int {
+    churches.has(id) == rules.is_foreign_church(terms.draft, holdings, ChurchId(id))
+  }
+
+  prove every id: Int {
+    houses.has(id) == rules.is_foreign_house(terms.draft, holdings, HouseId(id))
+  }
+
+  prove every id: Int {
+    posts.has(id) == rules.is_foreign_post(terms.draft, holdings, PostId(id))
+  }
+
+  of_kind(:parish_not_active, parishes)
+    + of_kind(:church_not_in_scheme, churches)
+    + of_kind(:house_not_in_scheme, houses)
+    + of_kind(:post_not_in_scheme, posts)
+}
+
+fn of_kind(kind: ObstacleKind, ids: [Int]) -> List<Obstacle> {
+  claim every obstacle: Obstacle {
+    result.has(obstacle) == (obstacle.kind == kind and ids.has(obstacle.id))
+  }
+
+  ids.map(id => Obstacle { kind, id })
+}
+
+fn inactive_parishes(terms: Terms, holdings: Holdings) -> List<ParishId> {
+  claim every id: ParishId {
+    result.has(id) == rules.is_inactive(terms.draft, holdings, id)
+  }
+
+  named = Set.of(terms.predecessors.keys() + terms.successors.keys())
+  named.keys().filter(id => not holdings.active_parishes.has(id))
+}
+
+fn foreign_churches(terms: Terms, holdings: Holdings) -> List<ChurchId> {
+  claim every id: ChurchId {
+    result.has(id) == rules.is_foreign_church(terms.draft, holdings, id)
+  }
+
+  own = Set.of(holdings.churches.map(church => church.id))
+  terms.churches.keys().filter(id => not own.has(id))
+}
+
+fn foreign_houses(terms: Terms, holdings: Holdings) -> List<HouseId> {
+  claim every id: HouseId {
+    result.has(id) == rules.is_foreign_house(terms.draft, holdings, id)
+  }
+
+  own = Set.of(holdings.houses.map(house => house.id))
+  terms.houses.keys().filter(id => not own.has(id))
+}
+
+fn foreign_posts(terms: Terms, holdings: Holdings) -> List<PostId> {
+  claim every id: PostId {
+    result.has(id) == rules.is_foreign_post(terms.draft, holdings, id)
+  }
+
+  own = Set.of(
     holdings.posts
       .filter(post => post.placement.parish_id is some(parish) and terms.predecessors.has(parish))
       .map(post => post.id)
   )
 
-  var found = List<Obstacle>()
-  for id in terms.predecessors.union(terms.successors) {
-    invariant every each in found { rules.is_wrong_name(terms.draft, holdings, each) }
-
-    if not holdings.active_parishes.has(id) {
-      found.push(Obstacle { kind: :parish_not_active, id: id.value })
-    }
-  }
-
-  for id, _ in terms.churches {
-    invariant every each in found { rules.is_wrong_name(terms.draft, holdings, each) }
-
-    if not churches.has(id) {
-      found.push(Obstacle { kind: :church_not_in_scheme, id: id.value })
-    }
-  }
-
-  for id, _ in terms.houses {
-    invariant every each in found { rules.is_wrong_name(terms.draft, holdings, each) }
-
-    if not houses.has(id) {
-      found.push(Obstacle { kind: :house_not_in_scheme, id: id.value })
-    }
-  }
-
-  for id, _ in terms.posts {
-    invariant every each in found { rules.is_wrong_name(terms.draft, holdings, each) }
-
-    if not posts.has(id) {
-      found.push(Obstacle { kind: :post_not_in_scheme, id: id.value })
-    }
-  }
-
-  prove every id: ParishId {
-    if (terms.predecessors.has(id) or terms.successors.has(id))
-        and not holdings.active_parishes.has(id) {
-      found.has(Obstacle { kind: :parish_not_active, id: id.value })
-    }
-  }
-
-  prove every id: ChurchId {
-    if terms.churches.has(id) and not churches.has(id) {
-      found.has(Obstacle { kind: :church_not_in_scheme, id: id.value })
-    }
-  }
-
-  prove every id: HouseId {
-    if terms.houses.has(id) and not houses.has(id) {
-      found.has(Obstacle { kind: :house_not_in_scheme, id: id.value })
-    }
-  }
-
-  prove every id: PostId {
-    if terms.posts.has(id) and not posts.has(id) {
-      found.has(Obstacle { kind: :post_not_in_scheme, id: id.value })
-    }
-  }
-
-  found
+  terms.posts.keys().filter(id => not own.has(id))
 }
 
 spec fn Plan.leaves_behind(self, posts: [Post], obstacle: Obstacle) -> Bool {

@@ -142,21 +142,35 @@ pub spec fn is_obstacle(draft: Draft, holdings: Holdings, obstacle: Obstacle) ->
 }
 
 pub spec fn is_wrong_name(draft: Draft, holdings: Holdings, obstacle: Obstacle) -> Bool {
-  id = obstacle.id
   match obstacle.kind {
-    :parish_not_active => (draft.predecessors.has(ParishId(id))
-        or is_successor(draft, ParishId(id)))
-      and not holdings.active_parishes.has(ParishId(id))
-    :church_not_in_scheme => given_church(draft.successors, ChurchId(id)) is not none
-      and not holdings.churches.any(church => church.id == ChurchId(id))
-    :house_not_in_scheme => given_house(draft.successors, HouseId(id)) is not none
-      and not holdings.houses.any(house => house.id == HouseId(id))
-    :post_not_in_scheme => given_post(draft.successors, PostId(id)) is not none
-      and not holdings.posts.any(
-        post => post.id == PostId(id) and belongs_to_predecessor(draft, post)
-      )
+    :parish_not_active => is_inactive(draft, holdings, ParishId(obstacle.id))
+    :church_not_in_scheme => is_foreign_church(draft, holdings, ChurchId(obstacle.id))
+    :house_not_in_scheme => is_foreign_house(draft, holdings, HouseId(obstacle.id))
+    :post_not_in_scheme => is_foreign_post(draft, holdings, PostId(obstacle.id))
     else => false
   }
+}
+
+pub spec fn is_inactive(draft: Draft, holdings: Holdings, id: ParishId) -> Bool {
+  opaque
+  (draft.predecessors.has(id) or is_successor(draft, id)) and not holdings.active_parishes.has(id)
+}
+
+pub spec fn is_foreign_church(draft: Draft, holdings: Holdings, id: ChurchId) -> Bool {
+  opaque
+  given_church(draft.successors, id) is not none
+    and not holdings.churches.any(church => church.id == id)
+}
+
+pub spec fn is_foreign_house(draft: Draft, holdings: Holdings, id: HouseId) -> Bool {
+  opaque
+  given_house(draft.successors, id) is not none and not holdings.houses.any(house => house.id == id)
+}
+
+pub spec fn is_foreign_post(draft: Draft, holdings: Holdings, id: PostId) -> Bool {
+  opaque
+  given_post(draft.successors, id) is not none
+    and not holdings.posts.any(post => post.id == id and belongs_to_predecessor(draft, post))
 }
 
 pub spec fn is_stranded(draft: Draft, holdings: Holdings, obstacle: Obstacle) -> Bool {
@@ -197,7 +211,7 @@ spec fn names_only_its_own(draft: Draft, holdings: Holdings) -> Bool {
     }
 }
 
-spec fn belongs_to_predecessor(draft: Draft, post: Post) -> Bool {
+pub spec fn belongs_to_predecessor(draft: Draft, post: Post) -> Bool {
   post.placement.parish_id is some(parish) and draft.predecessors.has(parish)
 }
 
