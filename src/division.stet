@@ -87,11 +87,7 @@ proof fn parts_are_rounded(
     <= division.portion(parish).rounded_up(cents)
 
   if division.heirs.find_where(heir => heir.parish_id == parish) is some(at) {
-    only_key(division.heirs, heir => heir.parish_id, at)
     prove weight_of(division.heirs, parish) == division.heirs[at].weight
     prove funding.paid_by(parts, parish) == parts[at].amount.units
-  } else {
-    prove weight_of(division.heirs, parish) == 0
-    prove funding.paid_by(parts, parish) == 0
   }
 }

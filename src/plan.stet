@@ -174,6 +174,12 @@ pub fn Plan.of(draft: Draft, holdings: Holdings) -> Plan {
   // A sound scheme is never blocked.
   claim if rules.is_sound(draft, holdings) { result.obstacles.is_empty() } by {
     rules.sound_draft_has_no_obstacle(draft, holdings)
+
+    // If there were any, the first would have to be real.
+    if result.obstacles.first() is some(first) {
+      prove result.obstacles.has(first)
+      prove rules.is_obstacle(draft, holdings, first)
+    }
   }
 
   // Unless there's an obstacle, no priest, house or church is stranded.
@@ -306,6 +312,8 @@ fn wrong_names(terms: Terms, holdings: Holdings) -> List<Obstacle> {
   churches = foreign_churches(terms, holdings).map(id => id.value)
   houses = foreign_houses(terms, holdings).map(id => id.value)
   posts = foreign_posts(terms, holdings).map(id => id.value)
+
+  // An obstacle has only the id's number, so restate each of those functions' claims by number.
   prove every id: Int {
     parishes.has(id) == rules.is_inactive(terms.draft, holdings, ParishId(id))
   }

@@ -22,23 +22,10 @@ proof fn lister_is_unique<T: Exact>(successors: [Successor], list: fn(Successor)
 
   if successors.last() is some(last) {
     earlier = successors[..successors.size - 1]
-    flat_map_join(earlier, [last], list)
-    prove identical(earlier + [last], successors)
-    distinct_parts(earlier.flat_map(list), list(last))
     lister_is_unique(earlier, list)
     prove every each in earlier {
       every id in list(each) { earlier.flat_map(list).has(id) }
     }
-  }
-}
-
-proof fn distinct_parts<T: Exact>(a: [T], b: [T]) {
-  require (a + b).all_distinct(x => x)
-  claim a.all_distinct(x => x)
-  claim every x in a { not b.has(x) }
-
-  prove every i in 0..a.size {
-    every j in 0..b.size { (a + b)[i] != (a + b)[a.size + j] }
   }
 }
 
@@ -53,9 +40,6 @@ pub proof fn outsider_pays_the_same(
   require is_outsider(draft, churches, parish),
     pays_fair_part(draft, churches, before, after, parish)
   claim funding.paid_by(after, parish) == funding.share_in(before.shares, parish)
-
-  prove every church in churches { church_goes_to(draft, church) != parish }
-  prove churches_of(churches, parish).size == 0
 
   pays_without_churches(draft, churches, before, after, parish)
 }
@@ -74,7 +58,6 @@ pub proof fn dissolved_funder_has_no_weight(
     == (before.shares.has(parish) and weight_placed(draft, churches_of(churches, parish)) == 0)
 
   pays_without_churches(draft, churches, before, after, parish)
-  prove after.any(each => each.parish_id == parish) == (funding.paid_by(after, parish) > 0)
 }
 
 // A parish that takes no church pays none of another's share, and keeps its own only if there's no
@@ -93,10 +76,6 @@ proof fn pays_without_churches(
   claim funding.paid_by(after, parish)
     == if keeps { funding.share_in(before.shares, parish) } else { 0 }
 
-  prove every funder: ParishId {
-    weight_taken(draft, churches_of(churches, funder), parish) == 0
-  }
-
   shares = before.shares.entry_list()
   prove every share in shares {
     portion(draft, churches, share.key, parish).rounded_down(share.value.units)
@@ -107,19 +86,11 @@ proof fn pays_without_churches(
     portion(draft, churches, share.key, parish).rounded_up(share.value.units)
       == if keeps and share.key == parish { share.value.units } else { 0 }
   }
-
-  prove shares.sum(share => if share.key == parish { share.value.units } else { 0 })
-    == funding.share_in(before.shares, parish)
 }
 
 pub proof fn sound_draft_has_no_obstacle(draft: Draft, holdings: Holdings) {
   require is_sound(draft, holdings)
-  claim every obstacle: Obstacle { not is_obstacle(draft, holdings, obstacle) } by {
-    cases obstacle.kind
-  }
+  claim every obstacle: Obstacle { not is_obstacle(draft, holdings, obstacle) }
 
   prove every church in holdings.churches { church_goes_to(draft, church) is not none }
-  prove every church in holdings.churches {
-    weight_placed(draft, churches_of(holdings.churches, church.parish_id)) >= church.weight
-  }
 }
