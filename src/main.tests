@@ -3,7 +3,7 @@ import tasks
 import server/scenarios { Reply, TestClient }
 import ./scenes {
   TestPost, TestSuccessor, enact_scheme, new_church, new_house, new_parish, new_post, new_scheme,
-  office, with_server,
+  office, scheme_body, with_server,
 }
 
 with scenarios
@@ -40,6 +40,41 @@ test "of rival schemes that are enacted at once, exactly one takes effect" {
     expect statuses.sorted() == [200, 409, 409]
     expect funders()
       == if statuses[2] == 200 { `[{"parish_id":3,"amount":100.00}]` } else { divided }
+  })
+}
+
+test "two schemes that are enacted at once both take effect on a post that they share" {
+  set_time_limit(120s)
+  with_server(() => {
+    set_up_parishes()
+    (barton, carlton) = (new_parish("Barton"), new_parish("Carlton"))
+    post = new_post(TestPost { parish: 2, shares: [(1, 60), (barton, 40)] })
+    united = TestSuccessor { parish_id: carlton, churches: [new_church(barton, weight: 1)] }
+    ids = [draft_division(), new_scheme([barton], [united])]
+    statuses = simulate(only: [], () => tasks.map_index(2, i => enact_scheme(ids[i]).status()))
+
+    expect statuses == [200, 200]
+    expect office().get("/posts/{post}").json_at("contributions")
+      == `[{"parish_id":2,"amount":30.00},{"parish_id":3,"amount":30.00},{"parish_id":5,"amount":40.00}]`
+  })
+}
+
+test "a scheme that's redrafted as it's enacted keeps the draft that took effect" {
+  set_time_limit(120s)
+  with_server(() => {
+    set_up_parishes()
+    id = draft_division()
+    to_west = scheme_body([1], [TestSuccessor { parish_id: 3, churches: [1, 2] }])
+    (enacted, redrafted) = simulate(only: [], () => {
+      tasks.all(
+        () => enact_scheme(id).status(),
+        () => office().put("/schemes/{id}", to_west).status(),
+      )
+    })
+
+    expect enacted == 200 and redrafted is 200 | 409
+    expect (office().get("/schemes/{id}").int_at("successors.size"), funders())
+      == if redrafted == 200 { (1, `[{"parish_id":3,"amount":100.00}]`) } else { (2, divided) }
   })
 }
 
@@ -86,6 +121,9 @@ test "whatever fails, a scheme takes effect whole or not at all, and a retry fin
     is_enacted = office().get("/schemes/1").json_at("enacted_at") != "null"
     if first.end is :status(200) { expect is_enacted }
     expect funders() == if is_enacted { divided } else { undivided }
+    expect office().get("/churches?parish_id=1").int_at("items.size")
+      == if is_enacted { 0 } else { 2 }
+    expect office().get("/posts/1").int_at("parish_id") == if is_enacted { 2 } else { 1 }
     expect office().get("/houses").int_at("items.0.parish_id") == if is_enacted { 2 } else { 1 }
     expect office().get("/parishes/1").json_at("dissolved_by")
       == if is_enacted { "1" } else { "null" }
