@@ -2,12 +2,12 @@
 // numbers things from 0, and the server from 1.
 import json
 import random
-import server/scenarios { Reply }
+import server/scenarios { Reply, TestClient }
 import ./funding { Money }
 import ./plan { ObstacleKind }
 import ./scenes {
   TestPost, TestSuccessor, enact_scheme, new_church, new_house, new_parish, new_post, new_scheme,
-  office, with_server,
+  new_treasurer, office, with_server,
 }
 
 with scenarios
@@ -383,12 +383,28 @@ fn expect_server_is(model: Model) {
   }
 }
 
+fn expect_treasurer_sees(treasurer: TestClient, parish: Int, model: Model) {
+  var owed = List<Text>()
+  for i, post in model.posts {
+    if post.cents[parish] == 0 { continue }
+    amount = Money.units(post.cents[parish])
+    owed.push(
+      json.object().put("post_id", i + 1).put("title", "Vicar").put("amount", amount).finish()
+    )
+  }
+
+  statement = treasurer.get("/obligations")
+  expect statement.json_at("items") == json_list(owed)
+  expect statement.json_at("total") == "{Money.units(model.posts.sum(post => post.cents[parish]))}"
+}
+
 test "each of a run of schemes shows the plan that the model says, and then does just that" {
   set_time_limit(5m)
   (first, schemes) = any_run(each(0..seed_count))
   with_server(() => {
     var model = copy first
     set_up(model)
+    treasurers = model.active.map(parish => new_treasurer("treasurer{parish}", parish + 1))
     for scheme in schemes {
       (id, plan) = (submit(scheme), model.plan(scheme))
       shown = office().get("/schemes/{id}/plan")
@@ -405,5 +421,7 @@ test "each of a run of schemes shows the plan that the model says, and then does
 
       expect_server_is(model)
     }
+
+    for parish, treasurer in treasurers { expect_treasurer_sees(treasurer, parish, model) }
   })
 }
