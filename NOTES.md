@@ -21,12 +21,13 @@ The spec is silent on these. Each has the answer that the service gives today.
 
 ## Other rules
 - A share is split by the total weight of the churches that each successor takes. Parts are rounded down to the cent, and the cents left over go to the successors that lost most by that. In a tie, the parish with the lowest id pays.
+- While a church has no successor, the blocked plan splits its parish's shares among the churches that have one.
 - A successor whose part is nothing isn't listed as a funder. A church may weigh 0, and a post may have a stipend of 0 and no funders.
 - A draft is planned afresh when it's enacted, from the weights, posts and houses as they are then. An enacted scheme's plan is kept as it was, and can't be undone except by another scheme.
 - A scheme may have no successors, which is how to dissolve an empty parish that was added by mistake.
 - Only a scheme moves a church or a house. The office can move a post at any time.
 - A house serves at most one post, and can't be removed while it does. Only a vacant post can be abolished.
 - A post is flagged whenever it lacks a house or a parish, whether or not a scheme caused that.
-- A treasurer isn't shown a post's stipend or holder. The stipend would give away what another funder pays.
+- A treasurer isn't shown a post's stipend or holder. The stipend would give away what another funder pays. They do see its id, and since posts are numbered in order, gaps show that other posts have existed.
 - Parishes may share a name, so a successor can take its predecessor's.
 - A name has at most 200 characters, a weight is at most 1,000,000,000, an amount is at most 10,000,000,000, and a request's body is at most 64 KiB.

@@ -56,11 +56,25 @@ Amounts have up to two decimal places. A list has up to 100 `items`, and if ther
 | `parish_not_active` | The parish is unknown, or has been dissolved |
 
 ## What's proved, and what isn't
-**Proved,** for every input to the code that checks a post's funding and plans a scheme:
-- A post's contributions are accepted exactly when each is positive, they add up to the stipend, and no parish appears twice. Every plan keeps them adding up, with no parish twice.
-- A plan with no obstacles gives each occupied post, house and church that it's shown a parish that it doesn't dissolve, and leaves no contribution with one that it does. The code that carries a plan out is only ever given one with no obstacles.
-- When a share is split by weights, each part is less than a cent from its exact proportion. A funder that neither passes on a share nor inherits one pays what it did.
+**Proved of a post's funding:** its contributions are accepted exactly when each is positive, they add up to the stipend, and no parish appears twice.
 
-**Checked by the database** at every commit, whichever route or program wrote: contributions add up to the stipend, a parish funds a post once, an occupied post has a parish, a post's house is in its parish, a dissolved parish has and owes nothing, and an enacted scheme never changes.
+**Proved of every plan,** whatever the draft, and whatever parishes, churches, houses and posts the planner is shown. The claims are on `Plan.of` in src/plan.stet, and src/rules.stet defines their terms.
+- Each post's contributions are still positive and add up to its stipend, with no parish twice.
+- Each parish pays its part of every earlier share, by the weight that it takes of that funder's churches, with each part rounded down or up to the cent. A parish that the scheme doesn't name pays exactly what it did, provided that the planner is shown none of its churches.
+- Each church, house and post goes to the successor that lists it. One that isn't listed stays with a parish that continues. From a dissolved parish, an unlisted house or post follows the churches if they all go to one successor, and otherwise has none. A post with no parish isn't given one.
+- A post keeps its house exactly when both end up in one parish, provided that they start in one. Its `before` is the post as it stood, and its flags say just what it will lack.
+- The obstacles are exactly those in the table above. There are none if the scheme names only active parishes and its predecessors' things, lists every church, house and occupied post of each parish that it dissolves, and dissolves no funder whose churches weigh nothing.
+- A plan with no obstacles gives each occupied post, house and church a parish that it doesn't dissolve, and leaves no contribution with one that it does.
 
-**Only tested:** reading the right rows for a plan and saving it; which successor gets what, which weights a share is split by, and who pays an odd cent; that a sound scheme isn't blocked; the flags in replies; what treasurers see; and that a scheme takes effect whole and once, through races and crashes. Generated schemes are compared with a plain model, and test/large_diocese.py reorganizes 1,000 parishes on the built program.
+**Proved of the server:** the code that carries a plan out is only ever given one that has no obstacles and was made in the same transaction. Every route is the office's alone, except `GET /obligations` and `GET /healthz`, and those are read-only routes.
+
+**Where the proofs stop.** They can't see what a SQL statement reads or writes, or who a token belongs to. They cover calls that return, and so not a request that panics or runs out of time.
+
+**Checked by the database** at every commit, whichever route or program wrote: contributions add up to the stipend, a parish funds a post once, an occupied post has a parish, a post's house is in its parish and serves no other post, a dissolved parish has and owes nothing and stays dissolved, and an enacted scheme is never changed or deleted. A test breaks each of these, and checks which rule refuses it.
+
+**Only tested:**
+- Reading the right rows for a plan, sending it as JSON and saving it, and who pays an odd cent. Runs of generated schemes are compared with a plain model, in the plan that the office reads, what's then saved, and what each treasurer ends up seeing.
+- Signing in, and what treasurers see. A treasurer tries every route in two dioceses that differ in a post's other funders, its stipend and its holder, and has to get the same replies. How long a reply takes isn't compared.
+- That a scheme takes effect whole and once, through races and crashes.
+- The routes' other checks, and the flags in `GET /posts`.
+- Size: test/large_diocese.py reorganizes 1,000 parishes on the built program.
