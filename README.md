@@ -63,7 +63,7 @@ Amounts have up to two decimal places. A list has up to 100 `items`, and if ther
 - Each parish pays its part of every earlier share, by the weight that it takes of that funder's churches, with each part rounded down or up to the cent. A parish that the scheme doesn't name pays exactly what it did, provided that the planner is shown none of its churches.
 - Each church, house and post goes to the successor that lists it. One that isn't listed stays with a parish that continues. From a dissolved parish, an unlisted house or post follows the churches if they all go to one successor, and otherwise has none. A post with no parish isn't given one.
 - A post keeps its house exactly when both end up in one parish, provided that they start in one. Its `before` is the post as it stood, and its flags say just what it will lack.
-- The obstacles are exactly those in the table above. There are none if the scheme names only active parishes and its predecessors' things, lists every church, house and occupied post of each parish that it dissolves, and dissolves no funder whose churches weigh nothing.
+- The obstacles are exactly those in the table above. There are none if the scheme names only active parishes and its predecessors' things, lists every church, house and occupied post of each parish that it dissolves, and dissolves no funder whose churches weigh nothing, provided that each occupied post starts with a parish.
 - A plan with no obstacles gives each occupied post, house and church a parish that it doesn't dissolve, and leaves no contribution with one that it does.
 
 **Proved of the server:** the code that carries a plan out is only ever given one that has no obstacles and was made in the same transaction. Every route is the office's alone, except `GET /obligations` and `GET /healthz`, and those are read-only routes.
