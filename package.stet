@@ -8,3 +8,7 @@ limits src/main.stet
   // One file says which rows a statement can reach. Plain SQL can reach any (stet doc POSTGRES).
   only src/access may use server/tables
   nobody may use db.unchecked
+
+  // These callers are only checked as a request arrives. Those in src/access are checked again in
+  // its transaction, so a token that has ended by then does nothing.
+  nobody may use http.Staff.admit, http.SignedIn.admit

@@ -1,6 +1,6 @@
 import tasks
-import server/scenarios { wait }
-import ./scenes { new_parish, new_treasurer, office, signed_in, with_server }
+import server/scenarios { served_routes, set_peer, wait }
+import ./scenes { TestPost, new_house, new_parish, new_treasurer, office, signed_in, with_server }
 
 with scenarios
 
@@ -52,5 +52,84 @@ test "a clerk who's removed during a request can't take over a colleague's accou
 
     expect removed.status() == 204 and taken.status() == 401
     expect bo.get("/parishes").status() == 200
+  })
+}
+
+// There are two ways to end a token.
+fn end_token(account: Int, is_removed: Bool) {
+  if is_removed {
+    expect office().delete("/accounts/{account}").status() == 204
+  } else {
+    expect office().post("/accounts/{account}/token", "").status() == 201
+  }
+}
+
+// This finds each route by itself, including any that's added later.
+test "every route refuses a token that ended while the request was arriving" {
+  is_removed = each(true, false)
+  with_server(() => {
+    treasurer = `{"name":"Tess","role":"treasurer","parish_id":1}`
+    _ = new_parish("Ashby")
+
+    var let_in = List<Text>()
+    for (method, pattern) in served_routes() {
+      if pattern == "/healthz" { continue }
+      id = if pattern == "/obligations" {
+        office().post("/accounts", treasurer).int_at("id")
+      } else {
+        new_clerk()
+      }
+
+      leaver = signed_in("leaver", id).with_slow_body(1s)
+      (reply, _) = tasks.all(
+        () => leaver.call(method, pattern.replace(":id", "1"), "\{}"),
+        () => {
+          wait(200ms)
+          end_token(id, is_removed)
+        },
+      )
+
+      if reply.status() != 401 { let_in.push("{method} {pattern}") }
+    }
+
+    expect let_in == []
+  })
+}
+
+test "a clerk's write that's under way is saved before their token ends, or not at all" {
+  set_time_limit(120s)
+  (is_removed, head_start) = (each(true, false), each(0s, 200ms, 400ms))
+  with_server(() => {
+    (parish, id) = (new_parish("Ashby"), new_clerk())
+    clerk = signed_in("clerk", id)
+    post = TestPost { parish, house: new_house(parish), shares: [(parish, 100)] }
+
+    // Adding a post takes many statements, so a slow database lets the other requests overtake it.
+    set_peer("sql", :slow(100ms))
+    (added, count_then) = tasks.all(
+      () => clerk.post("/posts", post.body()).status(),
+      () => {
+        wait(head_start)
+        end_token(id, is_removed)
+        office().get("/posts").int_at("items.size")
+      },
+    )
+
+    expect (added, count_then) is (201, 1) | (401, 0)
+    expect office().get("/posts").int_at("items.size") == count_then
+  })
+}
+
+test "of two clerks who remove each other at once, just one stays" {
+  set_time_limit(120s)
+  with_server(() => {
+    ids = [new_clerk(), new_clerk()]
+    clerks = [signed_in("ann", ids[0]), signed_in("bo", ids[1])]
+    statuses = simulate(only: [], () => {
+      tasks.map_index(2, i => clerks[i].delete("/accounts/{ids[1 - i]}").status())
+    })
+
+    expect statuses.sorted() == [204, 401]
+    expect office().get("/accounts").int_at("items.size") == 1
   })
 }
