@@ -18,6 +18,7 @@ The spec is silent on these. Each has the answer that the service gives today.
 5. A dissolved parish has nothing and owes nothing.
 6. A scheme takes effect whole or not at all, and only once.
 7. A treasurer sees only their own parish's obligations, and changes nothing.
+8. A token that has ended does nothing: once its replacement or its account's removal has been answered, no write that was sent with it is saved, and a request that was still arriving gets 401.
 
 ## Other rules
 - A share is split by the total weight of the churches that each successor takes. Parts are rounded down to the cent, and the cents left over go to the successors that lost most by that. In a tie, the parish with the lowest id pays.
@@ -29,5 +30,6 @@ The spec is silent on these. Each has the answer that the service gives today.
 - A house serves at most one post, and can't be removed while it does. Only a vacant post can be abolished.
 - A post is flagged whenever it lacks a house or a parish, whether or not a scheme caused that.
 - A treasurer isn't shown a post's stipend or holder. The stipend would give away what another funder pays. They do see its id, and since posts are numbered in order, gaps show that other posts have existed.
+- One account's writes take turns, and ending its token waits for those that are under way. A read that's under way finishes.
 - Parishes may share a name, so a successor can take its predecessor's.
 - A name has at most 200 characters, a weight is at most 1,000,000,000, an amount is at most 10,000,000,000, and a request's body is at most 64 KiB.

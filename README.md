@@ -75,6 +75,7 @@ Amounts have up to two decimal places. A list has up to 100 `items`, and if ther
 **Only tested:**
 - Reading the right rows for a plan, sending it as JSON and saving it, and who pays an odd cent. Runs of generated schemes are compared with a plain model, in the plan that the office reads, what's then saved, and what each treasurer ends up seeing.
 - Signing in, and what treasurers see. A treasurer tries every route in two dioceses that differ in a post's other funders, its stipend and its holder, and has to get the same replies. How long a reply takes isn't compared.
+- That a token does nothing once it has ended. Every route is tried with one that ends as the request arrives, and a write is raced against its clerk's removal.
 - That a scheme takes effect whole and once, through races and crashes.
 - The routes' other checks, and the flags in `GET /posts`.
 - Size: test/large_diocese.py reorganizes 1,000 parishes on the built program.

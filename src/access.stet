@@ -20,41 +20,83 @@ pub type Role = treasurer | office
 pub Role is Json
 pub Role is Row
 
-// A member of the stipend office, who may see and change everything.
-pub type Office = http.Staff<Text>
+// What a request signed in with. A token can end while the request is on its way, so each caller's
+// `admit` looks it up again.
+pub type Credential = admin | token(account_id: Int, hash: [u8; 32])
 
-// The parish comes from the caller's account, and never from the request.
-pub check Treasurer { parish_id: ParishId }
-
-pub Treasurer is verbs.Caller<Text> {
-  checks = ["treasurer"]
-
-  fn admit(take by: http.SignedIn<Text>, _given: (), edit tx: Tx) -> Treasurer {
-    account_id = by.id.to_int() else fail error.forbidden()  // The admin has no account.
-    parish_id = tx.one<ParishId>("""
-      select parish_id from {Accounts.rows()} where id = {account_id} and parish_id is not null
-      """)
-      else fail error.forbidden()
-    Treasurer { parish_id }
+// Idempotency keys go by this, so an account keeps them when its token is replaced.
+fn Credential.owner(self) -> Text {
+  match self {
+    :admin => "admin"
+    :token(account_id, _) => "{account_id}"
   }
 }
 
 data TokenOwner is Row { id: Int, role: Role }
 
 // The admin's token is a setting, and signs in as the office. Every other is stored, as its hash.
-pub fn sign_in(request: http.SignInRequest, admin_token: keys.Key) -> auth.SignIn<Text> {
+pub fn sign_in(request: http.SignInRequest, admin_token: keys.Key) -> auth.SignIn<Credential> {
   proof = auth.verify_key("ADMIN_TOKEN", request.bearer(), admin_token) catch e {
     return auth.key_unavailable(e)
   }
 
   if proof is not none {
-    return auth.by_proof_lookup(proof, _ => :found("admin", Int(Role.office)))
+    return auth.by_proof_lookup_with_id(
+      proof,
+      _ => :found(Credential.admin, Int(Role.office)),
+      Credential.owner,
+    )
   }
 
-  auth.by_hash(request.bearer(), hash => {
-    owner = Accounts.whole().find_by_token<TokenOwner>("token_hash", hash) else return :unknown
-    :found("{owner.id}", Int(owner.role))
-  })
+  auth.by_hash_with_id(request.bearer(), find_token, Credential.owner)
+}
+
+fn find_token(take hash: [u8; 32]) -> auth.LookupResult<Credential> {
+  owner = Accounts.whole().find_by_token<TokenOwner>("token_hash", hash) else return :unknown
+  :found(:token(owner.id, hash), Int(owner.role))
+}
+
+data LiveAccount is Row { parish_id: ParishId?, is_writing: Bool }
+
+// Fails if the token has ended. The admin has no account.
+fn live_account(edit tx: Tx, credential: Credential) -> LiveAccount? {
+  :token(account_id, hash) = credential else return none
+  account = tx.one<LiveAccount>("""
+    select parish_id, current_setting('transaction_read_only') = 'off' as is_writing
+    from {Accounts.rows()} where id = {account_id} and token_hash = {hash}
+    """)
+    else fail error.new(401, "sign in to do this")
+
+  // A write holds the account until it commits, so that the token can't end first. The lock isn't
+  // shared, or a stream of overlapping writes could put off the account's removal for ever.
+  if account.is_writing {
+    _ = tx.one<Int>("select id from {Accounts.rows()} where id = {account_id} for update")
+  }
+
+  account
+}
+
+// A member of the stipend office, who may see and change everything.
+pub check Office { staff: http.Staff<Credential> }
+
+pub Office is verbs.Caller<Credential> {
+  checks = ["office"]
+
+  fn admit(take by: http.Staff<Credential>, _given: (), edit tx: Tx) -> Office {
+    _ = live_account(edit tx, by.id)
+    Office { staff: by }
+  }
+}
+
+// The parish comes from the caller's account, and never from the request.
+pub check Treasurer { parish_id: ParishId }
+
+pub Treasurer is verbs.Caller<Credential> {
+  checks = ["treasurer"]
+
+  fn admit(take by: http.SignedIn<Credential>, _given: (), edit tx: Tx) -> Treasurer {
+    Treasurer { parish_id: live_account(edit tx, by.id)?.parish_id else fail error.forbidden() }
+  }
 }
 
 // ## Tables
@@ -119,27 +161,27 @@ pub Schemes is row_ids.Table {
 // ## What the office reaches
 
 pub fn parishes(office: Office) -> sql.Writable<Parishes, sql.Everyone> {
-  Parishes.whole().for_staff(office)
+  Parishes.whole().for_staff(office.staff)
 }
 
 pub fn churches(office: Office) -> sql.Writable<Churches, sql.Everyone> {
-  Churches.whole().for_staff(office)
+  Churches.whole().for_staff(office.staff)
 }
 
 pub fn houses(office: Office) -> sql.Writable<Houses, sql.Everyone> {
-  Houses.whole().for_staff(office)
+  Houses.whole().for_staff(office.staff)
 }
 
 pub fn posts(office: Office) -> sql.Writable<Posts, sql.Everyone> {
-  Posts.whole().for_staff(office)
+  Posts.whole().for_staff(office.staff)
 }
 
 pub fn contributions(office: Office) -> sql.Writable<Contributions, sql.Everyone> {
-  Contributions.whole().for_staff(office)
+  Contributions.whole().for_staff(office.staff)
 }
 
 pub fn accounts(office: Office) -> sql.Writable<Accounts, sql.Everyone> {
-  Accounts.whole().for_staff(office)
+  Accounts.whole().for_staff(office.staff)
 }
 
 pub fn obligations_for_office(_: Office, parish_id: ParishId) -> sql.Rows<Obligation> {
@@ -147,7 +189,7 @@ pub fn obligations_for_office(_: Office, parish_id: ParishId) -> sql.Rows<Obliga
 }
 
 pub fn schemes(office: Office) -> sql.Writable<Schemes, sql.Everyone> {
-  Schemes.whole().for_staff(office)
+  Schemes.whole().for_staff(office.staff)
 }
 
 // ## What a treasurer reaches

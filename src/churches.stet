@@ -6,11 +6,11 @@ import server/db { Page, Tx }
 import server/http { Created, Patch }
 import server/row
 import server/verbs { Verbs }
-import ./access { ChurchId, Office, ParishId }
+import ./access { ChurchId, Credential, Office, ParishId }
 import ./fields { InParish, Name, Paging }
 import ./parishes
 
-pub fn add_routes(edit router: http.Router<Text>) {
+pub fn add_routes(edit router: http.Router<Credential>) {
   router.change("POST /churches", add_church)
   router.read("GET /churches", list_churches)
   router.change("PATCH /churches/:id", change_church)

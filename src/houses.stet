@@ -6,11 +6,11 @@ import server/db { Page, Tx }
 import server/http { Created }
 import server/row
 import server/verbs { Verbs }
-import ./access { HouseId, Office, ParishId, PostId }
+import ./access { Credential, HouseId, Office, ParishId, PostId }
 import ./fields { InParish, Name, Paging }
 import ./parishes
 
-pub fn add_routes(edit router: http.Router<Text>) {
+pub fn add_routes(edit router: http.Router<Credential>) {
   router.change("POST /houses", add_house)
   router.read("GET /houses", list_houses)
   router.change("PATCH /houses/:id", change_address)

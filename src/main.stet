@@ -8,7 +8,7 @@ import system
 import server/config
 import server/db { Db }
 import server/http
-import ./access { Role }
+import ./access { Credential, Role }
 import ./accounts
 import ./churches
 import ./database
@@ -24,7 +24,7 @@ claim before reorganization.carry_out(_, _, _, carried) inside db.change {
   any reorganization.plan_for(_, _, _) returned made { identical(made, carried) }
 }
 
-fn add_routes(edit router: http.Router<Text>) {
+fn add_routes(edit router: http.Router<Credential>) {
   // Only the office changes anything, and it alone reads more than one parish's obligations.
   claim before http.Router.adds(_, route, _) {
     route.entry is :staff

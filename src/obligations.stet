@@ -7,12 +7,12 @@ import server/db { Tx }
 import server/http
 import server/row
 import server/verbs { Verbs }
-import ./access { Obligation, Office, ParishId, Parishes, Treasurer }
+import ./access { Credential, Obligation, Office, ParishId, Parishes, Treasurer }
 import ./fields { Paging }
 import ./funding { Money }
 import ./parishes { Parish }
 
-pub fn add_routes(edit router: http.Router<Text>) {
+pub fn add_routes(edit router: http.Router<Credential>) {
   router.query("GET /obligations", show_own)
   router.query("GET /parishes/:id/obligations", show_for_office)
 }

@@ -6,10 +6,10 @@ import server/db { Page, Tx }
 import server/http { Created }
 import server/row
 import server/verbs { Verbs }
-import ./access { Office, ParishId, SchemeId }
+import ./access { Credential, Office, ParishId, SchemeId }
 import ./fields { Name, Paging }
 
-pub fn add_routes(edit router: http.Router<Text>) {
+pub fn add_routes(edit router: http.Router<Credential>) {
   router.change("POST /parishes", add_parish)
   router.read("GET /parishes", list_parishes)
   router.read("GET /parishes/:id", show_parish)

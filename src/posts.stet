@@ -6,14 +6,14 @@ import server/db { Page, Tx }
 import server/http { Created, Patch }
 import server/row
 import server/verbs { Verbs }
-import ./access { HouseId, Office, ParishId, PostId }
+import ./access { Credential, HouseId, Office, ParishId, PostId }
 import ./fields { Name, Paging }
 import ./funding { Amount, Contribution, Funding }
 import ./houses { House }
 import ./parishes
 import ./placement { Flag, Placement }
 
-pub fn add_routes(edit router: http.Router<Text>) {
+pub fn add_routes(edit router: http.Router<Credential>) {
   router.change("POST /posts", add_post)
   router.query("GET /posts", list_posts)
   router.query("GET /posts/:id", show_post)

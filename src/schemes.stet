@@ -6,13 +6,13 @@ import server/db { Page, Tx }
 import server/http { Created }
 import server/row
 import server/verbs { Verbs }
-import ./access { Office, SchemeId }
+import ./access { Credential, Office, SchemeId }
 import ./draft { Draft, Predecessors, Successors }
 import ./fields { Name, Paging }
 import ./plan { Plan }
 import ./reorganization
 
-pub fn add_routes(edit router: http.Router<Text>) {
+pub fn add_routes(edit router: http.Router<Credential>) {
   router.change("POST /schemes", add_scheme)
   router.read("GET /schemes", list_schemes)
   router.read("GET /schemes/:id", show_scheme)
