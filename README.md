@@ -44,7 +44,7 @@ Callers send a bearer token. ADMIN_TOKEN signs in as the office, which makes eve
 | `POST`, `GET /accounts`; `DELETE /accounts/:id` | `name`, `role` (`office` or `treasurer`), a treasurer's `parish_id` |
 | `POST /accounts/:id/token` | It returns a new token, and ends the last one |
 
-Amounts have up to two decimal places. A list has up to 100 `items`, and if there are more, a `next` to pass as `?after=`. A write that's repeated with the same `Idempotency-Key` header isn't done twice. A refusal has an `error`, and a `code` if a rule refused it. `GET /healthz` needs no token.
+Amounts have up to two decimal places. A list has up to 100 `items`, and if there are more, a `next` to pass as `?after=`. A write that's repeated with the same `Idempotency-Key` header within a day isn't done twice, except that `POST /accounts/:id/token` makes a new token each time. A refusal has an `error`, and a `code` if a rule refused it. `GET /healthz` needs no token.
 
 **A scheme** dissolves each predecessor that isn't also one of its successors. A successor is any active parish, so add a new one first. Its plan lists the moves, each affected post `before` and `after` with its `flags` (`no_house`, `no_parish`), and any `obstacles`, which stop it from being enacted. Each has an `id` and a `kind`:
 
@@ -56,17 +56,17 @@ Amounts have up to two decimal places. A list has up to 100 `items`, and if ther
 | `parish_not_active` | The parish is unknown, or has been dissolved |
 
 ## What's proved, and what isn't
-**Proved of a post's funding:** its contributions are accepted exactly when each is positive, they add up to the stipend, and no parish appears twice.
+**Proved of a post's funding:** the check on its contributions passes exactly when each is positive, they add up to the stipend, and no parish appears twice. That the routes make this check is only tested.
 
 **Proved of every plan,** whatever the draft, and whatever parishes, churches, houses and posts the planner is shown. The claims are on `Plan.of` in src/plan.stet, and src/rules.stet defines their terms.
 - Each post's contributions are still positive and add up to its stipend, with no parish twice.
-- Each parish pays its part of every earlier share, by the weight that it takes of that funder's churches, with each part rounded down or up to the cent. A parish that the scheme doesn't name pays exactly what it did, provided that the planner is shown none of its churches.
+- Each parish pays its part of every earlier share, by the weight that it takes of that funder's churches, with each part rounded down or up to the cent. A funder whose churches weigh nothing keeps its share. A parish that the scheme doesn't name pays exactly what it did, provided that the planner is shown none of its churches.
 - Each church, house and post goes to the successor that lists it. One that isn't listed stays with a parish that continues. From a dissolved parish, an unlisted house or post follows the churches if they all go to one successor, and otherwise has none. A post with no parish isn't given one.
 - A post keeps its house exactly when both end up in one parish, provided that they start in one. Its `before` is the post as it stood, and its flags say just what it will lack.
 - The obstacles are exactly those in the table above. There are none if the scheme names only active parishes and its predecessors' things, lists every church, house and occupied post of each parish that it dissolves, and dissolves no funder whose churches weigh nothing, provided that each occupied post starts with a parish.
 - A plan with no obstacles gives each occupied post, house and church a parish that it doesn't dissolve, and leaves no contribution with one that it does.
 
-**Proved of the server:** the code that carries a plan out is only ever given one that has no obstacles and was made in the same transaction. Every route is the office's alone, except `GET /obligations` and `GET /healthz`, and those are read-only routes.
+**Proved of the server:** the code that carries a plan out is only ever given one that has no obstacles and was made in the same transaction. Every route asks for the staff role, except `GET /obligations` and `GET /healthz`, and those are read-only routes. That the office alone has that role is only tested.
 
 **Where the proofs stop.** They can't see what a SQL statement reads or writes, or who a token belongs to. They cover calls that return, and so not a request that panics or runs out of time.
 
