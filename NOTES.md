@@ -9,6 +9,10 @@ The spec is silent on these. Each has the answer that the service gives today.
 - **What becomes of a vacant post that has no successor?** It's flagged as having no parish. Its stipend is still funded in full until the office abolishes it.
 - **Do treasurers follow their parish?** No. A dissolved parish's treasurer owes nothing and sees nothing of its successors. The office appoints theirs.
 - **Does a scheme take effect on a date?** No, at once, and nothing is prorated. A stipend is a standing amount in the diocese's one currency, and payments aren't recorded.
+- **Should a scheme be refused if its plan has changed since the office read it?** It isn't. If a colleague redrafts it or changes a weight in between, the new plan is enacted with no warning, and that's final. The alternative is for the request to name the plan that it approves.
+- **Should dividing a united parish give back the earlier shares?** It doesn't, since a union keeps only their sum. If two parishes with a church of weight 1 each pay 30,000 and 10,000, then unite and divide again, each pays 20,000. So weights have to be on one scale across the diocese, or be agreed again after a union.
+- **Who pays for a parish whose churches weigh nothing, or that has none?** It does. It keeps its shares even if it gives every church away, and while it funds a post it can't be dissolved, even into a single successor. The alternative is for a sole successor to take the shares whole.
+- **May a treasurer tell that other posts exist?** They can, since they see the ids of the posts that they fund, and posts are numbered in order. The alternative is random ids.
 
 ## Rules that must always hold
 1. Every priest is paid in full: the contributions to a post add up to its stipend exactly, before and after any scheme.
@@ -29,7 +33,7 @@ The spec is silent on these. Each has the answer that the service gives today.
 - Only a scheme moves a church or a house. The office can move a post at any time.
 - A house serves at most one post, and can't be removed while it does. Only a vacant post can be abolished.
 - A post is flagged whenever it lacks a house or a parish, whether or not a scheme caused that.
-- A treasurer isn't shown a post's stipend or holder. The stipend would give away what another funder pays. They do see its id, and since posts are numbered in order, gaps show that other posts have existed.
+- A treasurer isn't shown a post's stipend or holder. The stipend would give away what another funder pays.
 - One account's writes take turns, and ending its token waits for those that are under way. A read that's under way finishes.
 - Parishes may share a name, so a successor can take its predecessor's.
 - A name has at most 200 characters, a weight is at most 1,000,000,000, an amount is at most 10,000,000,000, and a request's body is at most 64 KiB.
