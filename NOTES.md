@@ -1,18 +1,7 @@
 # Notes
 
 ## Open questions
-The spec is silent on these. Each has the answer that the service gives today.
-
-- **Is a church's weight agreed once, or for each scheme?** Once. It's kept on the church, and the office can change it before a scheme is enacted.
-- **Which successor gets a post or a house?** The one that the scheme names. If it names none, they stay with a parish that continues, or follow a parish whose churches all go to one successor. In a division the service doesn't guess.
-- **When is a post "left without a house"?** A post's house has to belong to the post's parish. A scheme that parts them takes the house from the post and flags it, even if a priest holds the post. That doesn't stop the scheme.
-- **What becomes of a vacant post that has no successor?** It's flagged as having no parish. Its stipend is still funded in full until the office abolishes it.
-- **Do treasurers follow their parish?** No. A dissolved parish's treasurer owes nothing and sees nothing of its successors. The office appoints theirs.
-- **Does a scheme take effect on a date?** No, at once, and nothing is prorated. A stipend is a standing amount in the diocese's one currency, and payments aren't recorded.
-- **Should a scheme be refused if its plan has changed since the office read it?** It isn't. If a colleague redrafts it or changes a weight in between, the new plan is enacted with no warning, and that's final. The alternative is for the request to name the plan that it approves.
-- **Should dividing a united parish give back the earlier shares?** It doesn't, since a union keeps only their sum. If two parishes with a church of weight 1 each pay 30,000 and 10,000, then unite and divide again, each pays 20,000. So weights have to be on one scale across the diocese, or be agreed again after a union.
-- **Who pays for a parish whose churches weigh nothing, or that has none?** It does. It keeps its shares even if it gives every church away, and while it funds a post it can't be dissolved, even into a single successor. The alternative is for a sole successor to take the shares whole.
-- **May a treasurer tell that other posts exist?** They can, since they see the ids of the posts that they fund, and posts are numbered in order. The alternative is random ids.
+None. The owner has answered all ten, and the answers are under "Settled rules".
 
 ## Rules that must always hold
 1. Every priest is paid in full: the contributions to a post add up to its stipend exactly, before and after any scheme.
@@ -23,12 +12,28 @@ The spec is silent on these. Each has the answer that the service gives today.
 6. A scheme takes effect whole or not at all, and only once.
 7. A treasurer sees only their own parish's obligations, and changes nothing.
 8. A token that has ended does nothing: once its replacement or its account's removal has been answered, no write that was sent with it is saved, and a request that was still arriving gets 401.
+9. A scheme is enacted only if what it does is exactly the plan that the office approved.
+
+## Settled rules
+The spec is silent on these, and the owner has decided them.
+
+- **A church's weight is agreed once,** and not for each scheme. It's kept on the church, and the office can change it before a scheme is enacted.
+- **A post or a house goes to the successor that the scheme names.** If it names none, they stay with a parish that continues, or go to a dissolved parish's *sole heir*. That's the successor that takes all of its churches, or if it has none, the scheme's only successor. Without a sole heir the service doesn't guess.
+- **A post's house has to belong to the post's parish.** A scheme that parts them takes the house from the post and flags it, even if a priest holds the post. That doesn't stop the scheme.
+- **A vacant post that has no successor is flagged as having no parish.** Its stipend is still funded in full until the office abolishes it.
+- **Treasurers don't follow their parish.** A dissolved parish's treasurer owes nothing and sees nothing of its successors. The office appoints theirs.
+- **A scheme takes effect at once,** and nothing is prorated. A stipend is a standing amount in the diocese's one currency, and payments aren't recorded.
+- **An enactment names the plan that it approves,** by its fingerprint, which changes when anything that the plan shows does, and at no other time. If the plan is now another, the enactment is refused, and the clerk has to read it again to learn the new fingerprint.
+- **Dividing a united parish needn't give back the earlier shares,** since a union keeps only their sum. If two parishes with a church of weight 1 each pay 30,000 and 10,000, then unite and divide again, each pays 20,000. So weights have to be on one scale across the diocese, or be agreed again after a union.
+- **A sole heir takes the shares whole** of a dissolved parish whose churches weigh nothing, or that has none, on top of whatever else it pays. Without a sole heir, such a parish can't be dissolved while it funds a post. One that continues keeps its shares, even if it gives every church away.
+- **Post ids are in order,** though a treasurer can tell from the gaps that other posts exist.
 
 ## Other rules
 - A share is split by the total weight of the churches that each successor takes. Parts are rounded down to the cent, and the cents left over go to the successors that lost most by that. In a tie, the parish with the lowest id pays.
 - While a church has no successor, the blocked plan splits its parish's shares among the churches that have one.
 - A successor whose part is nothing isn't listed as a funder. A church may weigh 0, and a post may have a stipend of 0 and no funders.
-- A draft is planned afresh when it's enacted, from the weights, posts and houses as they are then. An enacted scheme's plan is kept as it was, and can't be undone except by another scheme.
+- A draft is planned afresh when it's enacted, from the weights, posts and houses as they are then. An enacted scheme's plan is kept as it was, with the fingerprint that was approved, and can't be undone except by another scheme. One that was enacted before there were fingerprints shows its saved plan's.
+- A fingerprint covers the order of a plan's lists too. `dissolved` and some obstacles are in the draft's order, so a redraft that only reorders them has to be read again. It doesn't cover what a plan leaves out, such as names, holders and the scheme's id.
 - A scheme may have no successors, which is how to dissolve an empty parish that was added by mistake.
 - Only a scheme moves a church or a house. The office can move a post at any time.
 - A house serves at most one post, and can't be removed while it does. Only a vacant post can be abolished.
