@@ -1,6 +1,7 @@
 // Helpers for the tests that run the real server beside an empty database, on a simulated network
 // and clock.
 import json
+import sql
 import server/db { Schema }
 import server/scenarios { Reply, TestClient, as_user }
 import server/test_db
@@ -10,8 +11,16 @@ import ./main
 
 const admin_token: Str = "the-admin-token-for-tests"
 
-pub fn with_server(scene: fn()) {
-  test_db.run(main.main, database.Migrations.steps, settings: ["ADMIN_TOKEN={admin_token}"], scene)
+pub fn with_server(scene: fn()) { with_rows([], scene) }
+
+pub fn with_rows(inserts: [Sql], scene: fn()) {
+  test_db.run(
+    main.main,
+    database.Migrations.steps,
+    settings: ["ADMIN_TOKEN={admin_token}"],
+    inserts: inserts,
+    scene,
+  )
 }
 
 pub fn with_token(name: Str, token: Str) -> TestClient {
@@ -87,5 +96,7 @@ pub fn scheme_body(predecessors: List<Int>, successors: List<TestSuccessor>) -> 
 pub fn new_scheme(predecessors: List<Int>, successors: List<TestSuccessor>) -> Int {
   office().post("/schemes", scheme_body(predecessors, successors)).int_at("id")
 }
+
+pub fn fingerprint_of(id: Int) -> Text { office().get("/schemes/{id}/plan").text_at("fingerprint") }
 
 pub fn enact_scheme(id: Int) -> Reply { office().post("/schemes/{id}/enact", "") }

@@ -7,6 +7,7 @@ import server/http { Created }
 import server/row
 import server/verbs { Verbs }
 import ./access { Credential, Office, SchemeId }
+import ./approval { ShownPlan }
 import ./draft { Draft, Predecessors, Successors }
 import ./fields { Name, Paging }
 import ./plan { Plan }
@@ -88,12 +89,12 @@ fn withdraw(office: Office, edit tx: Tx, id: SchemeId) {
 data Planned is Row { id: SchemeId, draft: AsText<Draft>, plan: AsText<Plan>? }
 
 // This is what a draft would do now, or what an enacted scheme did.
-fn show_plan(office: Office, edit tx: Tx, id: SchemeId) -> Plan {
+fn show_plan(office: Office, edit tx: Tx, id: SchemeId) -> ShownPlan {
   scheme = error.found(tx.find<Planned>(access.schemes(office), id))
-  scheme.plan?.value else reorganization.plan_for(office, edit tx, scheme.draft.value)
+  ShownPlan.of(scheme.plan?.value else reorganization.plan_for(office, edit tx, scheme.draft.value))
 }
 
-fn enact(office: Office, edit tx: Tx, id: SchemeId) -> Plan {
+fn enact(office: Office, edit tx: Tx, id: SchemeId) -> ShownPlan {
   plan = reorganization.plan_for(office, edit tx, find_draft(office, edit tx, id).draft.value)
   if not plan.obstacles.is_empty() {
     fail error.conflict("the scheme has obstacles, which its plan lists", "scheme_blocked")
@@ -103,7 +104,7 @@ fn enact(office: Office, edit tx: Tx, id: SchemeId) -> Plan {
   tx.must_change("""
     update {access.schemes(office)} set enacted_at = now(), plan = {AsText(plan)} where id = {id}
     """)
-  plan
+  ShownPlan.of(plan)
 }
 
 fn find_draft(office: Office, edit tx: Tx, id: SchemeId) -> Scheme {

@@ -1,0 +1,20 @@
+// How the office names the plan that it has read.
+import codec
+import format { Flat }
+import json { Json }
+import sha256
+import server/row_ids
+import ./plan { Plan }
+
+// This is a hash of all that the plan shows. It isn't saved, so a change to the plan's JSON would
+// change the fingerprints of enacted schemes, unless it began by saving those.
+pub fn fingerprint(plan: Plan) -> Text { codec.hex(sha256.sha256(json.encode(plan))) }
+
+// A plan as the office reads it.
+pub type ShownPlan { pub readonly fingerprint: Text, pub readonly plan: Flat<Plan> }
+pub ShownPlan is Json
+pub ShownPlan is row_ids.Searchable { skip fingerprint }
+
+pub fn ShownPlan.of(take plan: Plan) -> ShownPlan {
+  ShownPlan { fingerprint: fingerprint(plan), plan: Flat(plan) }
+}
