@@ -3,8 +3,8 @@ import server/request_search
 import server/scenarios
 import server/test_db
 import ./scenes {
-  TestPost, TestSuccessor, new_scheme, new_church, new_house, new_parish, new_post, new_treasurer,
-  office, scheme_body, with_server,
+  TestPost, TestSuccessor, enact_scheme, new_scheme, new_church, new_house, new_parish, new_post,
+  new_treasurer, office, scheme_body, with_server,
 }
 
 with scenarios
@@ -28,6 +28,10 @@ fn set_up_parish(name: Str) -> Customer {
   _ = office().post("/accounts", `{"name":"Clerk","role":"office"}`)
   treasurer = new_treasurer(name, parish)
   _ = treasurer.get("/obligations?after={treasurer.get("/obligations?limit=1").text_at("next")}")
+
+  // This only works once, so it comes after the treasurer is there to try it.
+  unchanged = new_scheme([neighbor], [TestSuccessor { parish_id: neighbor }])
+  expect enact_scheme(unchanged).status() == 200
   Customer {
     people: [copy treasurer],
     staff: [office()],

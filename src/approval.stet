@@ -11,10 +11,13 @@ import ./plan { Plan }
 pub fn fingerprint(plan: Plan) -> Text { codec.hex(sha256.sha256(json.encode(plan))) }
 
 // A plan as the office reads it.
-pub type ShownPlan { pub readonly fingerprint: Text, pub readonly plan: Flat<Plan> }
+pub data ShownPlan { fingerprint: Text, plan: Flat<Plan> }
 pub ShownPlan is Json
 pub ShownPlan is row_ids.Searchable { skip fingerprint }
 
 pub fn ShownPlan.of(take plan: Plan) -> ShownPlan {
   ShownPlan { fingerprint: fingerprint(plan), plan: Flat(plan) }
 }
+
+// The body of an enactment. Any text is well formed, even one that no plan could have.
+pub data Approval is Json { fingerprint: Text }

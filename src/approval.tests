@@ -1,8 +1,8 @@
 import sql
-import server/scenarios { kill, start }
+import server/scenarios { Reply, kill, start }
 import ./scenes {
-  TestPost, TestSuccessor, fingerprint_of, new_church, new_house, new_parish, new_post, new_scheme,
-  office, scheme_body, signed_in, with_rows, with_server,
+  TestPost, TestSuccessor, approval_body, enact_with, fingerprint_of, new_church, new_house,
+  new_parish, new_post, new_scheme, office, scheme_body, signed_in, with_rows, with_server,
 }
 
 with scenarios
@@ -31,6 +31,86 @@ fn redraft(successors: List<TestSuccessor>) {
 }
 
 fn patch(path: Str, body: Str) { expect office().patch(path, body).status() == 200 }
+
+fn funders() -> Text { office().get("/posts/{vicar}").json_at("contributions") }
+
+const evenly: Str = `[{"parish_id":2,"amount":15000.00},{"parish_id":3,"amount":15000.00}]`
+
+fn conflict(reply: Reply) -> Text {
+  expect reply.status() == 409
+  reply.text_at("code")
+}
+
+test "a scheme is enacted by its plan's fingerprint, which it then keeps" {
+  with_server(() => {
+    approved = draft_division()
+    enacted = enact_with(scheme, approved)
+    expect enacted.status() == 200 and enacted.text_at("fingerprint") == approved
+    expect funders() == evenly
+
+    patch("/churches/{st_mary}", `{"weight":9}`)
+    expect fingerprint_of(scheme) == approved
+    for again in [approved, "x"] {
+      expect conflict(enact_with(scheme, again)) == "scheme_enacted"
+    }
+  })
+}
+
+test "a changed weight stops an enactment until the plan is read again" {
+  with_server(() => {
+    stale = draft_division()
+    patch("/churches/{st_mary}", `{"weight":9}`)
+    refusal = enact_with(scheme, stale)
+    expect conflict(refusal) == "plan_changed"
+    expect office().get("/parishes/{ashby}").json_at("dissolved_by") == "null"
+    expect funders() == `[{"parish_id":1,"amount":30000.00}]`
+
+    plan = office().get("/schemes/{scheme}/plan")
+    by_weight = `[{"parish_id":2,"amount":27000.00},{"parish_id":3,"amount":3000.00}]`
+    expect plan.json_at("posts.0.after.contributions") == by_weight
+    expect not refusal.contains(plan.text_at("fingerprint"))
+    expect enact_with(scheme, plan.text_at("fingerprint")).status() == 200
+    expect funders() == by_weight
+  })
+}
+
+test "a redraft stops an enactment until the draft is put back" {
+  with_server(() => {
+    approved = draft_division()
+    redraft([TestSuccessor { ..to_east, churches: [st_mary, st_john] }])
+    expect conflict(enact_with(scheme, approved)) == "plan_changed"
+
+    redraft([to_east, to_west])
+    expect enact_with(scheme, approved).status() == 200
+    expect funders() == evenly
+  })
+}
+
+test "an enactment needs a text, and a changed plan is refused before a blocked one" {
+  with_server(() => {
+    stale = draft_division()
+    for body in ["", `{}`, `{"fingerprint":7}`, `{"fingerprint":null}`] {
+      expect office().post("/schemes/{scheme}/enact", body).status() == 400
+    }
+
+    expect enact_with(scheme + 1, stale).status() == 404
+    for wrong in ["", stale.first_bytes(10), stale.repeat(2)] {
+      expect conflict(enact_with(scheme, wrong)) == "plan_changed"
+    }
+
+    redraft([to_east, TestSuccessor { parish_id: west }])
+    expect conflict(enact_with(scheme, stale)) == "plan_changed"
+    expect conflict(enact_with(scheme, fingerprint_of(scheme))) == "scheme_blocked"
+  })
+}
+
+test "an enactment that's repeated under its idempotency key gets the same plan" {
+  with_server(() => {
+    (body, clerk) = (approval_body(draft_division()), office().with_header("idempotency-key", "k"))
+    first = clerk.post("/schemes/{scheme}/enact", body)
+    expect first.status() == 200 and clerk.post("/schemes/{scheme}/enact", body).body == first.body
+  })
+}
 
 test "a fingerprint changes with each thing that the plan shows" {
   with_server(() => {
@@ -71,7 +151,10 @@ test "a fingerprint stays while the plan does, for every clerk and after a resta
     start([])
 
     account = office().post("/accounts", `{"name":"Clerk","role":"office"}`).int_at("id")
-    expect signed_in("clerk", account).get("/schemes/{scheme}/plan").text_at("fingerprint") == first
+    clerk = signed_in("clerk", account)
+    expect clerk.get("/schemes/{scheme}/plan").text_at("fingerprint") == first
+    expect clerk.post("/schemes/{scheme}/enact", approval_body(first)).status() == 200
+    expect funders() == evenly
   })
 }
 

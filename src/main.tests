@@ -1,9 +1,9 @@
 // What happens when requests overlap, or something fails partway.
 import tasks
-import server/scenarios { Reply, TestClient }
+import server/scenarios { Reply, TestClient, set_peer, wait }
 import ./scenes {
-  TestPost, TestSuccessor, enact_scheme, new_church, new_house, new_parish, new_post, new_scheme,
-  office, scheme_body, with_server,
+  TestPost, TestSuccessor, approval_body, enact_scheme, enact_with, fingerprint_of, new_church,
+  new_house, new_parish, new_post, new_scheme, office, scheme_body, with_server,
 }
 
 with scenarios
@@ -27,6 +27,13 @@ fn draft_division() -> Int {
 
 fn funders() -> Text { office().get("/posts/1").json_at("contributions") }
 
+// Returns "ok", or the code that it was refused with.
+fn outcome(reply: Reply) -> Text {
+  if reply.status() is 200 | 201 { return "ok" }
+  expect reply.status() == 409
+  reply.text_at("code")
+}
+
 const undivided: Str = `[{"parish_id":1,"amount":100.00}]`
 const divided: Str = `[{"parish_id":2,"amount":50.00},{"parish_id":3,"amount":50.00}]`
 
@@ -36,14 +43,16 @@ test "of rival schemes that are enacted at once, exactly one takes effect" {
     set_up_parishes()
     division = draft_division()
     ids = [division, division, new_scheme([1], [TestSuccessor { parish_id: 3, churches: [1, 2] }])]
-    statuses = simulate(only: [], () => tasks.map_index(3, i => enact_scheme(ids[i]).status()))
+    approved = ids.map(id => fingerprint_of(id))
+    statuses =
+      simulate(only: [], () => tasks.map_index(3, i => enact_with(ids[i], approved[i]).status()))
     expect statuses.sorted() == [200, 409, 409]
     expect funders()
       == if statuses[2] == 200 { `[{"parish_id":3,"amount":100.00}]` } else { divided }
   })
 }
 
-test "two schemes that are enacted at once both take effect on a post that they share" {
+test "of two schemes that share a post and are enacted at once, one has to be read again" {
   set_time_limit(120s)
   with_server(() => {
     set_up_parishes()
@@ -51,30 +60,39 @@ test "two schemes that are enacted at once both take effect on a post that they 
     post = new_post(TestPost { parish: 2, shares: [(1, 60), (barton, 40)] })
     united = TestSuccessor { parish_id: carlton, churches: [new_church(barton, weight: 1)] }
     ids = [draft_division(), new_scheme([barton], [united])]
-    statuses = simulate(only: [], () => tasks.map_index(2, i => enact_scheme(ids[i]).status()))
+    approved = ids.map(id => fingerprint_of(id))
+    outcomes =
+      simulate(only: [], () => tasks.map_index(2, i => outcome(enact_with(ids[i], approved[i]))))
 
-    expect statuses == [200, 200]
+    expect outcomes.sorted() == ["ok", "plan_changed"]
+    expect enact_scheme(ids[if outcomes[0] == "ok" { 1 } else { 0 }]).status() == 200
     expect office().get("/posts/{post}").json_at("contributions")
       == `[{"parish_id":2,"amount":30.00},{"parish_id":3,"amount":30.00},{"parish_id":5,"amount":40.00}]`
   })
 }
 
-test "a scheme that's redrafted as it's enacted keeps the draft that took effect" {
+test "a redraft that arrives during an enactment stops it, or is refused" {
   set_time_limit(120s)
   with_server(() => {
     set_up_parishes()
     id = draft_division()
+    approved = fingerprint_of(id)
     to_west = scheme_body([1], [TestSuccessor { parish_id: 3, churches: [1, 2] }])
     (enacted, redrafted) = simulate(only: [], () => {
       tasks.all(
-        () => enact_scheme(id).status(),
-        () => office().put("/schemes/{id}", to_west).status(),
+        () => outcome(enact_with(id, approved)),
+        () => outcome(office().put("/schemes/{id}", to_west)),
       )
     })
 
-    expect enacted == 200 and redrafted is 200 | 409
+    expect (enacted, redrafted) is ("ok", "scheme_enacted") | ("plan_changed", "ok")
+    if redrafted == "ok" {
+      expect funders() == undivided
+      expect enact_scheme(id).status() == 200
+    }
+
     expect (office().get("/schemes/{id}").int_at("successors.size"), funders())
-      == if redrafted == 200 { (1, `[{"parish_id":3,"amount":100.00}]`) } else { (2, divided) }
+      == if redrafted == "ok" { (1, `[{"parish_id":3,"amount":100.00}]`) } else { (2, divided) }
   })
 }
 
@@ -83,30 +101,64 @@ test "a house or a priest that arrives during a division stops it, or is refused
   with_server(() => {
     set_up_parishes()
     id = draft_division()
+    approved = fingerprint_of(id)
     (path, body) = each(
       ("/houses", Text(`{"parish_id":1,"address":"The Rectory"}`)),
       ("/posts", TestPost { parish: 1 }.body()),
     )
     statuses = simulate(only: [], () => {
-      tasks.all(() => enact_scheme(id).status(), () => office().post(path, body).status())
+      tasks.all(() => enact_with(id, approved).status(), () => office().post(path, body).status())
     })
 
     expect statuses == (200, 409) or statuses == (409, 201)
   })
 }
 
-test "a raise that arrives during a division is divided too, or is refused" {
+test "a raise that arrives during a division stops it, or is refused" {
   set_time_limit(120s)
   with_server(() => {
     set_up_parishes()
     id = draft_division()
+    approved = fingerprint_of(id)
     raise = `{"stipend":120,"contributions":[{"parish_id":1,"amount":120}]}`
     (enacted, raised) = simulate(only: [], () => {
-      tasks.all(() => enact_scheme(id).status(), () => office().patch("/posts/1", raise).status())
+      tasks.all(
+        () => outcome(enact_with(id, approved)),
+        () => outcome(office().patch("/posts/1", raise)),
+      )
     })
 
-    expect enacted == 200 and raised is 200 | 409
-    expect funders() == if raised == 200 { divided.replace("50", "60") } else { divided }
+    expect (enacted, raised) is ("ok", "parish_dissolved") | ("plan_changed", "ok")
+    if raised == "ok" {
+      expect funders() == undivided.replace("100", "120")
+      expect enact_scheme(id).status() == 200
+    }
+
+    expect funders() == if raised == "ok" { divided.replace("50", "60") } else { divided }
+  })
+}
+
+test "a weight that changes during a division stops it, or comes too late to count" {
+  set_time_limit(120s)
+  head_start = each(0..12) * 150ms
+  with_server(() => {
+    set_up_parishes()
+    id = draft_division()
+    approved = fingerprint_of(id)
+
+    // On a slow database, the change can land between any two of the enactment's statements.
+    set_peer("sql", :slow(100ms))
+    (enacted, reweighed) = tasks.all(
+      () => outcome(enact_with(id, approved)),
+      () => {
+        wait(head_start)
+        office().patch("/churches/1", `{"weight":9}`)
+      },
+    )
+
+    // The reply says which parish the church was in when its weight changed.
+    expect (enacted, reweighed.int_at("parish_id")) is ("ok", 2) | ("plan_changed", 1)
+    expect funders() == if enacted == "ok" { divided } else { undivided }
   })
 }
 
@@ -116,7 +168,8 @@ test "whatever fails, a scheme takes effect whole or not at all, and a retry fin
     set_up_parishes()
     (path, clerk) =
       ("/schemes/{draft_division()}/enact", office().with_header("idempotency-key", "k"))
-    first = simulate(() => clerk.post(path, ""))
+    body = approval_body(fingerprint_of(1))
+    first = simulate(() => clerk.post(path, body))
 
     is_enacted = office().get("/schemes/1").json_at("enacted_at") != "null"
     if first.end is :status(200) { expect is_enacted }
@@ -128,7 +181,7 @@ test "whatever fails, a scheme takes effect whole or not at all, and a retry fin
     expect office().get("/parishes/1").json_at("dissolved_by")
       == if is_enacted { "1" } else { "null" }
 
-    expect clerk.post(path, "").status() == 200
+    expect clerk.post(path, body).status() == 200
     expect funders() == divided
   })
 }

@@ -6,7 +6,7 @@ import server/scenarios { Reply, TestClient }
 import ./funding { Money }
 import ./plan { ObstacleKind }
 import ./scenes {
-  TestPost, TestSuccessor, enact_scheme, new_church, new_house, new_parish, new_post, new_scheme,
+  TestPost, TestSuccessor, enact_with, new_church, new_house, new_parish, new_post, new_scheme,
   new_treasurer, office, with_server,
 }
 
@@ -410,7 +410,7 @@ test "each of a run of schemes shows the plan that the model says, and then does
       shown = office().get("/schemes/{id}/plan")
       expect_plan_is(shown, model, scheme, plan)
 
-      enacted = enact_scheme(id)
+      enacted = enact_with(id, shown.text_at("fingerprint"))
       if plan.obstacles.is_empty() {
         expect enacted.status() == 200 and enacted.body == shown.body
         expect office().get("/schemes/{id}/plan").body == shown.body

@@ -99,4 +99,13 @@ pub fn new_scheme(predecessors: List<Int>, successors: List<TestSuccessor>) -> I
 
 pub fn fingerprint_of(id: Int) -> Text { office().get("/schemes/{id}/plan").text_at("fingerprint") }
 
-pub fn enact_scheme(id: Int) -> Reply { office().post("/schemes/{id}/enact", "") }
+pub fn approval_body(fingerprint: Str) -> Text {
+  json.object().put("fingerprint", fingerprint).finish()
+}
+
+pub fn enact_with(id: Int, fingerprint: Str) -> Reply {
+  office().post("/schemes/{id}/enact", approval_body(fingerprint))
+}
+
+// Reads the scheme's plan, and approves it.
+pub fn enact_scheme(id: Int) -> Reply { enact_with(id, fingerprint_of(id)) }

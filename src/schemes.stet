@@ -1,5 +1,6 @@
 // The routes for schemes, which unite and divide parishes.
 import error
+import format { Flat }
 import json { AsText, Json }
 import sql { Row }
 import server/db { Page, Tx }
@@ -7,7 +8,7 @@ import server/http { Created }
 import server/row
 import server/verbs { Verbs }
 import ./access { Credential, Office, SchemeId }
-import ./approval { ShownPlan }
+import ./approval { Approval, ShownPlan }
 import ./draft { Draft, Predecessors, Successors }
 import ./fields { Name, Paging }
 import ./plan { Plan }
@@ -94,8 +95,13 @@ fn show_plan(office: Office, edit tx: Tx, id: SchemeId) -> ShownPlan {
   ShownPlan.of(scheme.plan?.value else reorganization.plan_for(office, edit tx, scheme.draft.value))
 }
 
-fn enact(office: Office, edit tx: Tx, id: SchemeId) -> ShownPlan {
+fn enact(office: Office, edit tx: Tx, id: SchemeId, approved: Approval) -> ShownPlan {
   plan = reorganization.plan_for(office, edit tx, find_draft(office, edit tx, id).draft.value)
+  fingerprint = approval.fingerprint(plan)
+  if fingerprint != approved.fingerprint {
+    fail error.conflict("that isn't the scheme's plan now, so read it again", "plan_changed")
+  }
+
   if not plan.obstacles.is_empty() {
     fail error.conflict("the scheme has obstacles, which its plan lists", "scheme_blocked")
   }
@@ -104,7 +110,7 @@ fn enact(office: Office, edit tx: Tx, id: SchemeId) -> ShownPlan {
   tx.must_change("""
     update {access.schemes(office)} set enacted_at = now(), plan = {AsText(plan)} where id = {id}
     """)
-  ShownPlan.of(plan)
+  ShownPlan { fingerprint, plan: Flat(plan) }
 }
 
 fn find_draft(office: Office, edit tx: Tx, id: SchemeId) -> Scheme {

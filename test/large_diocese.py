@@ -46,7 +46,7 @@ def every(path):
 def enact(predecessors, successors):
     scheme = add("/schemes", title="Review", predecessors=predecessors, successors=successors)
     plan = call("GET", f"/schemes/{scheme}/plan")
-    assert call("POST", f"/schemes/{scheme}/enact") == plan
+    assert call("POST", f"/schemes/{scheme}/enact", {"fingerprint": plan["fingerprint"]}) == plan
     assert call("GET", f"/schemes/{scheme}/plan") == plan
 
     for post in every("/posts"):
