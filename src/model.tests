@@ -40,6 +40,7 @@ data ModelScheme {
 data ModelPlan {
   obstacles: List<(Text, Int)> = [],
   dissolved: List<Int>,
+  sole_heirs: Map<Int, Int> = Map(),
   churches: List<Int?> = [],
   houses: List<Int?> = [],
   posts: List<ModelPost> = [],
@@ -110,14 +111,13 @@ fn Model.plan(self, scheme: ModelScheme) -> ModelPlan {
     }
   }
 
+  for parish in dissolved {
+    if takers[parish] is [some(only)] { plan.sole_heirs[parish] = only }
+    if takers[parish].is_empty() and scheme.successors is [only] { plan.sole_heirs[parish] = only }
+  }
+
   carried_to: List<Int?> = List.filled_by(parish_count, parish => {
-    if not dissolved.has(parish) {
-      some(parish)
-    } else if takers[parish] is [only] {
-      only
-    } else {
-      none
-    }
+    if dissolved.has(parish) { plan.sole_heirs.get(parish) } else { some(parish) }
   })
 
   for i, parish in @houses {
@@ -139,6 +139,8 @@ fn Model.plan(self, scheme: ModelScheme) -> ModelPlan {
     for parish, cents in post.cents {
       if weights[parish].sum() > 0 {
         for to, part in divide(cents, weights[parish]) { moved.cents[to] += part }
+      } else if plan.sole_heirs.get(parish) is some(heir) {
+        moved.cents[heir] += cents
       } else {
         moved.cents[parish] += cents
         if cents > 0 and dissolved.has(parish) {
@@ -262,6 +264,31 @@ test "the generated schemes meet every kind of obstacle, and many meet none" {
   }
 
   expect kinds == Set.of(ObstacleKind.all.map(kind => Text(kind.name))) and enacted >= 150
+}
+
+test "the generated schemes pass on shares of parishes with no churches, and with no weight" {
+  var churchless = 0, weightless = 0
+  for seed in 0..seed_count {
+    (first, schemes) = any_run(seed)
+    var model = first
+    for scheme in schemes {
+      plan = model.plan(scheme)
+      if not plan.obstacles.is_empty() { continue }
+      for parish in plan.dissolved {
+        if model.posts.all(post => post.cents[parish] == 0) { continue }
+        own = model.churches.filter(church => church.parish == parish)
+        if own.is_empty() {
+          churchless += 1
+        } else if own.all(church => church.weight == 0) {
+          weightless += 1
+        }
+      }
+
+      model.enact(plan)
+    }
+  }
+
+  expect churchless >= 5 and weightless >= 5
 }
 
 // ## The server

@@ -233,7 +233,7 @@ pub fn Plan.of(draft: Draft, holdings: Holdings) -> Plan {
     every parish in plan.dissolved {
       plan.posts[i].after.contributions.any(each => each.parish_id == parish)
         == (post.funding.shares.has(parish)
-          and rules.weight_placed(draft, rules.churches_of(holdings.churches, parish)) == 0)
+          and rules.keeps_its_shares(draft, holdings.churches, parish))
     }
   } by {
     rules.dissolved_funder_has_no_weight(
@@ -442,7 +442,7 @@ fn stranded(plan: Plan, posts: [Post]) -> List<Obstacle> {
     }
   }
 
-  // A share stays with its parish if there's no weight to divide it by.
+  // A share stays with its parish if there's no weight to divide it by, and no sole heir.
   funders =
     Set.of(plan.posts.flat_map(change => change.after.contributions.map(each => each.parish_id)))
   for id in plan.dissolved {

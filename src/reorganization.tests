@@ -1,4 +1,5 @@
 import server/scenarios
+import ./funding { Money }
 import ./scenes {
   TestPost, TestSuccessor, enact_scheme, new_church, new_house, new_parish, new_post, new_scheme,
   new_treasurer, office, scheme_body, with_server,
@@ -95,5 +96,115 @@ test "an enacted scheme is final, and a dissolved parish can't be given anything
     }
 
     expect office().patch("/parishes/{ashby}", `{"name":"Other"}`).status() == 409
+  })
+}
+
+// ## Sole heirs
+
+// Barton has a house, and an occupied post that has it. Barton pays 5,000 toward that, and Colby
+// 25,000. They're parishes 1 and 2, and Denby is 3.
+fn set_up_barton() -> (Int, Int, Int) {
+  (barton, colby, denby) = (new_parish("Barton"), new_parish("Colby"), new_parish("Denby"))
+  shares: List<(Int, Money)> = [(barton, 5_000), (colby, 25_000)]
+  _ = new_post(TestPost { parish: barton, house: new_house(barton), shares })
+  (barton, colby, denby)
+}
+
+fn expect_post_and_house_in(parish: Int, funders: Str) {
+  post = office().get("/posts/1")
+  expect post.int_at("parish_id") == parish and post.int_at("house_id") == 1
+  expect post.json_at("contributions") == funders
+  expect office().get("/houses").int_at("items.0.parish_id") == parish
+}
+
+fn obstacles_of(id: Int) -> List<Text> {
+  plan = office().get("/schemes/{id}/plan")
+  List.filled_by(plan.int_at("obstacles.size"), i => plan.text_at("obstacles.{i}.kind"))
+}
+
+const without_an_heir: List<Text> = [
+  "house_without_successor", "post_without_successor", "parish_without_weight",
+]
+
+test "the only successor of a parish with no churches takes its house, its posts and its shares" {
+  with_server(() => {
+    (barton, colby, _) = set_up_barton()
+    vacant = new_post(TestPost { parish: barton, holder: none })
+    id = new_scheme([barton], [TestSuccessor { parish_id: colby }])
+    expect obstacles_of(id) == [] and enact_scheme(id).status() == 200
+
+    expect_post_and_house_in(colby, `[{"parish_id":2,"amount":30000.00}]`)
+    expect office().get("/posts/{vacant}").int_at("parish_id") == colby
+    expect office().get("/parishes/{barton}/obligations").json_at("items") == "[]"
+  })
+}
+
+test "a parish with no churches has no sole heir among two successors, or none" {
+  with_server(() => {
+    (barton, colby, denby) = set_up_barton()
+    both = [colby, denby].map(parish_id => TestSuccessor { parish_id })
+    expect obstacles_of(new_scheme([barton], both)) == without_an_heir
+    expect obstacles_of(new_scheme([barton], [])) == without_an_heir
+  })
+}
+
+test "a parish whose churches weigh nothing has a sole heir only if one successor takes them all" {
+  with_server(() => {
+    (barton, colby, denby) = set_up_barton()
+    churches = List.filled_by(2, _ => new_church(barton, weight: 0))
+    one_each = List.filled_by(2, i => TestSuccessor {
+      parish_id: [colby, denby][i],
+      churches: [churches[i]],
+    })
+
+    expect obstacles_of(new_scheme([barton], one_each)) == without_an_heir
+
+    one_unlisted = new_scheme([barton], [copy one_each[0]])
+    expect obstacles_of(one_unlisted)
+      == List.filled(1, Text("church_without_successor")) + without_an_heir
+
+    id = new_scheme(
+      [barton],
+      [TestSuccessor { parish_id: colby }, TestSuccessor { parish_id: denby, churches }],
+    )
+    expect enact_scheme(id).status() == 200
+    expect_post_and_house_in(
+      denby,
+      `[{"parish_id":2,"amount":25000.00},{"parish_id":3,"amount":5000.00}]`,
+    )
+  })
+}
+
+test "a parish that continues keeps its shares, though its weightless churches all go to one" {
+  with_server(() => {
+    (barton, colby, denby) = set_up_barton()
+    churches = List.filled_by(2, _ => new_church(barton, weight: 0))
+    successors: List<TestSuccessor> = [
+      TestSuccessor { parish_id: barton },
+      TestSuccessor { parish_id: colby },
+      TestSuccessor { parish_id: denby, churches },
+    ]
+
+    expect enact_scheme(new_scheme([barton], successors)).status() == 200
+    expect_post_and_house_in(
+      barton,
+      `[{"parish_id":1,"amount":5000.00},{"parish_id":2,"amount":25000.00}]`,
+    )
+  })
+}
+
+test "a sole heir keeps what it inherits, even as its own share passes on with its church" {
+  with_server(() => {
+    (barton, colby, denby) = set_up_barton()
+    successors: List<TestSuccessor> = [
+      TestSuccessor { parish_id: colby, churches: [new_church(barton, weight: 0)] },
+      TestSuccessor { parish_id: denby, churches: [new_church(colby, weight: 1)] },
+    ]
+
+    expect enact_scheme(new_scheme([barton, colby], successors)).status() == 200
+    expect_post_and_house_in(
+      colby,
+      `[{"parish_id":2,"amount":5000.00},{"parish_id":3,"amount":25000.00}]`,
+    )
   })
 }

@@ -55,15 +55,22 @@ pub spec fn churches_of(churches: [Church], parish: ParishId) -> [Church] {
   churches.filter(church => church.parish_id == parish)
 }
 
-// What the draft doesn't assign stays with a parish that continues, or follows one whose churches
-// all go to one successor.
+// What the draft doesn't assign stays with a parish that continues, or goes to a dissolved one's
+// sole heir.
 pub spec fn carried_to(draft: Draft, churches: [Church], from: ParishId) -> ParishId? {
   if not dissolves(draft, from) { return from }
-  sole_heir(draft, churches_of(churches, from))
+  sole_heir(draft, from, churches_of(churches, from))
 }
 
-pub spec fn sole_heir(draft: Draft, churches: [Church]) -> ParishId? {
-  if churches.size == 0 { return none }
+pub spec fn only_successor(draft: Draft) -> ParishId? {
+  if draft.successors.size == 1 { draft.successors[0].parish_id } else { none }
+}
+
+// A dissolved parish has a sole heir if it has churches and they all go to one successor, or if it
+// has none and the scheme has exactly one successor. `churches` are its own.
+pub spec fn sole_heir(draft: Draft, parish: ParishId, churches: [Church]) -> ParishId? {
+  if not dissolves(draft, parish) { return none }
+  if churches.size == 0 { return only_successor(draft) }
   heir = church_goes_to(draft, churches[0])
   if churches.all(church => church_goes_to(draft, church) == heir) { heir } else { none }
 }
@@ -101,7 +108,8 @@ pub spec fn weight_placed(draft: Draft, churches: [Church]) -> Int {
 }
 
 // How much of a funder's share falls to a parish. It's in proportion to the weight that the parish
-// takes of the funder's churches, and if there's no weight, the funder keeps the share.
+// takes of the funder's churches, and if there's no weight, the funder's sole heir takes the share
+// whole. Without one, the funder keeps it.
 pub spec fn portion(
   draft: Draft,
   churches: [Church],
@@ -109,8 +117,17 @@ pub spec fn portion(
   parish: ParishId,
 ) -> Portion {
   own = churches_of(churches, funder)
-  if weight_placed(draft, own) == 0 { return Portion.kept(funder == parish) }
+  if weight_placed(draft, own) == 0 {
+    return Portion.kept(parish == (sole_heir(draft, funder, own) else funder))
+  }
+
   Portion { part: weight_taken(draft, own, parish), whole: weight_placed(draft, own) }
+}
+
+// There's no weight to divide the parish's shares by, and no sole heir to take them.
+pub spec fn keeps_its_shares(draft: Draft, churches: [Church], parish: ParishId) -> Bool {
+  own = churches_of(churches, parish)
+  weight_placed(draft, own) == 0 and sole_heir(draft, parish, own) is none
 }
 
 // The parish pays its portion of each earlier share, with each rounded down or up to the cent.
@@ -190,7 +207,7 @@ pub spec fn is_stranded(draft: Draft, holdings: Holdings, obstacle: Obstacle) ->
         and post_goes_to(draft, churches, post.id, post.placement.parish_id) is none
     )
     :parish_without_weight => dissolves(draft, ParishId(id))
-      and weight_placed(draft, churches_of(churches, ParishId(id))) == 0
+      and keeps_its_shares(draft, churches, ParishId(id))
       and holdings.posts.any(post => post.funding.shares.has(ParishId(id)))
     else => false
   }

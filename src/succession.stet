@@ -11,6 +11,7 @@ pub type Terms {
   pub readonly draft: ProofOnly<Draft>,
   pub readonly predecessors: Set<ParishId>,
   pub readonly successors: Set<ParishId>,
+  only_successor: ParishId?,
   pub readonly churches: Map<ChurchId, ParishId>,
   pub readonly houses: Map<HouseId, ParishId>,
   pub readonly posts: Map<PostId, ParishId>,
@@ -20,6 +21,7 @@ pub type Terms {
       and @successors.has(parish) == rules.is_successor(@draft, parish)
   }
 
+  claim @only_successor == rules.only_successor(@draft)
   claim every id: ChurchId {
     @churches.get(id) == rules.given_church(@draft.successors, id)
   }
@@ -54,7 +56,16 @@ pub fn Terms.of(draft: Draft) -> Terms {
   }
 
   predecessors = Set.of(draft.predecessors)
-  Terms { draft: proof_only(draft), predecessors, successors, churches, houses, posts }
+  only_successor: ParishId? = if draft.successors is [only] { only.parish_id } else { none }
+  Terms {
+    draft: proof_only(draft),
+    predecessors,
+    successors,
+    only_successor,
+    churches,
+    houses,
+    posts,
+  }
 }
 
 fn assign<K: Key + Copy + Owned>(edit assigned: Map<K, ParishId>, ids: [K], to: ParishId) {
@@ -110,26 +121,35 @@ fn Terms.heirs_of(self, churches: [Church]) -> List<Heir> {
     .sorted_by(heir => heir.parish_id.value)
 }
 
-// Returns the parish that takes every one of these churches, if there is one.
-fn Terms.sole_heir_of(self, churches: [Church]) -> ParishId? {
-  claim result == rules.sole_heir(@draft, churches)
-  claim if result is some(parish) { not @dissolves(parish) }
+// A dissolved parish's sole heir takes every one of its churches, or if it has none, is the only
+// successor.
+fn Terms.sole_heir_of(self, parish: ParishId, churches: [Church]) -> ParishId? {
+  claim result == rules.sole_heir(@draft, parish, churches)
+  claim if result is some(heir) { not @dissolves(heir) }
 
-  heir = @church_goes_to(try churches.first())
+  if not @dissolves(parish) { return none }
+  heir = @church_goes_to(churches.first() else return @only_successor)
   if churches.all(church => @church_goes_to(church) == heir) { heir } else { none }
+}
+
+// Returns none if the parish keeps its shares, since it has no weight and no sole heir.
+fn Terms.division_of(self, parish: ParishId, churches: [Church]) -> Division? {
+  if Division.among(@heirs_of(churches)) is some(by_weight) { return by_weight }
+  Division.among([Heir { parish_id: try @sole_heir_of(parish, churches), weight: 1 }])
 }
 
 // The terms, with what follows from where each predecessor's churches go.
 pub type Succession {
   pub readonly terms: Terms,
   pub readonly churches: ProofOnly<List<Church>>,
-  sole_heirs: Map<ParishId, ParishId> = Map(),  // for a parish whose churches all go to one
+  sole_heirs: Map<ParishId, ParishId> = Map(),
 
-  // A parish whose churches weigh nothing has no division.
+  // A parish that keeps its shares for lack of weight has no division.
   pub readonly divisions: Map<ParishId, Division> = Map(),
 }
   claim every parish: ParishId {
-    @sole_heirs.get(parish) == rules.sole_heir(@terms.draft, rules.churches_of(@churches, parish))
+    @sole_heirs.get(parish)
+      == rules.sole_heir(@terms.draft, parish, rules.churches_of(@churches, parish))
   }
 
   claim every funder: ParishId {
@@ -149,7 +169,13 @@ pub fn Succession.of(take terms: Terms, churches: [Church]) -> Succession {
   claim identical(result.terms, terms) and identical(result.churches, churches)
 
   var sole_heirs = Map<ParishId, ParishId>(), divisions = Map<ParishId, Division>()
-  by_parish = churches.group_by(church => church.parish_id)
+  var by_parish = churches.group_by(church => church.parish_id)
+
+  // A predecessor with no churches can have a sole heir too.
+  for parish in terms.predecessors {
+    if not by_parish.has(parish) { by_parish[parish] = [] }
+  }
+
   prove every parish: ParishId {
     identical(by_parish.get(parish) else [], rules.churches_of(churches, parish))
   }
@@ -160,7 +186,7 @@ pub fn Succession.of(take terms: Terms, churches: [Church]) -> Succession {
         == if _rest.has(each) {
           none
         } else {
-          rules.sole_heir(terms.draft, rules.churches_of(churches, each))
+          rules.sole_heir(terms.draft, each, rules.churches_of(churches, each))
         }
     }
 
@@ -175,10 +201,8 @@ pub fn Succession.of(take terms: Terms, churches: [Church]) -> Succession {
       }
     }
 
-    if terms.sole_heir_of(own_churches) is some(heir) { sole_heirs[parish] = heir }
-    if Division.among(terms.heirs_of(own_churches)) is some(division) {
-      divisions[parish] = division
-    }
+    if terms.sole_heir_of(parish, own_churches) is some(heir) { sole_heirs[parish] = heir }
+    if terms.division_of(parish, own_churches) is some(division) { divisions[parish] = division }
   }
 
   Succession { terms, churches: proof_only(churches), sole_heirs, divisions }

@@ -44,7 +44,7 @@ pub proof fn outsider_pays_the_same(
   pays_without_churches(draft, churches, before, after, parish)
 }
 
-// A dissolved parish is left as a funder only if it has no weight to divide its share by.
+// A dissolved parish is left as a funder only if it has no weight and no sole heir.
 pub proof fn dissolved_funder_has_no_weight(
   draft: Draft,
   churches: [Church],
@@ -55,13 +55,13 @@ pub proof fn dissolved_funder_has_no_weight(
   require dissolves(draft, parish), pays_fair_part(draft, churches, before, after, parish)
   require every each in after { each.amount > 0 }
   claim after.any(each => each.parish_id == parish)
-    == (before.shares.has(parish) and weight_placed(draft, churches_of(churches, parish)) == 0)
+    == (before.shares.has(parish) and keeps_its_shares(draft, churches, parish))
 
   pays_without_churches(draft, churches, before, after, parish)
 }
 
-// A parish that takes no church pays none of another's share, and keeps its own only if there's no
-// weight to pass it on by.
+// A parish that isn't a successor, and is left with no church, pays none of another's share. It
+// keeps its own only if it has no weight and no sole heir.
 proof fn pays_without_churches(
   draft: Draft,
   churches: [Church],
@@ -69,10 +69,11 @@ proof fn pays_without_churches(
   after: [Contribution],
   parish: ParishId,
 ) {
+  require not is_successor(draft, parish)
   require every church in churches { church_goes_to(draft, church) != parish }
   require pays_fair_part(draft, churches, before, after, parish)
 
-  spec keeps = weight_placed(draft, churches_of(churches, parish)) == 0
+  spec keeps = keeps_its_shares(draft, churches, parish)
   claim funding.paid_by(after, parish)
     == if keeps { funding.share_in(before.shares, parish) } else { 0 }
 
