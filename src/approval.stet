@@ -10,6 +10,13 @@ import ./plan { Plan }
 // change the fingerprints of enacted schemes, unless it began by saving those.
 pub fn fingerprint(plan: Plan) -> Text { codec.hex(sha256.sha256(json.encode(plan))) }
 
+// What's hashed leaves nothing out, so two plans share a fingerprint only if SHA-256 collides.
+pub proof fn plans_are_written_apart(a: Plan, b: Plan) {
+  claim if json.encode(a) == json.encode(b) {
+    json.try_decode<Plan>(json.encode(a)) == a and a == b
+  }
+}
+
 // A plan as the office reads it.
 pub data ShownPlan { fingerprint: Text, plan: Flat<Plan> }
 pub ShownPlan is Json

@@ -24,6 +24,9 @@ claim before reorganization.carry_out(_, _, _, carried) inside db.change {
   any reorganization.plan_for(_, _, _) returned made { identical(made, carried) }
 }
 
+// Nothing carries a plan out without checking the office's approval.
+claim never uses reorganization.carry_out except [schemes.enact]
+
 fn add_routes(edit router: http.Router<Credential>) {
   // Only the office changes anything, and it alone reads more than one parish's obligations.
   claim before http.Router.adds(_, route, _) {

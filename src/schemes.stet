@@ -96,6 +96,11 @@ fn show_plan(office: Office, edit tx: Tx, id: SchemeId) -> ShownPlan {
 }
 
 fn enact(office: Office, edit tx: Tx, id: SchemeId, approved: Approval) -> ShownPlan {
+  // What's carried out is the plan that the office approved.
+  claim before reorganization.carry_out(_, _, scheme, carried) {
+    scheme == id and approval.fingerprint(carried) == approved.fingerprint
+  }
+
   plan = reorganization.plan_for(office, edit tx, find_draft(office, edit tx, id).draft.value)
   fingerprint = approval.fingerprint(plan)
   if fingerprint != approved.fingerprint {
