@@ -240,21 +240,29 @@ spec fn provides_for_everything(draft: Draft, holdings: Holdings) -> Bool {
     if dissolves(draft, church.parish_id) { successors.any(each => each.churches.has(church.id)) }
   }
 
+  // A union into one parish only has to list the churches.
+  is_union = successors.size == 1
+
   has_houses = every house in holdings.houses {
-    if dissolves(draft, house.parish_id) { successors.any(each => each.houses.has(house.id)) }
+    if dissolves(draft, house.parish_id) {
+      is_union or successors.any(each => each.houses.has(house.id))
+    }
   }
 
   has_priests = every post in holdings.posts {
     if post.is_occupied {
       post.placement.parish_id is some(parish)
-        and (not dissolves(draft, parish) or successors.any(each => each.posts.has(post.id)))
+        and (not dissolves(draft, parish)
+          or is_union
+          or successors.any(each => each.posts.has(post.id)))
     }
   }
 
   has_weights = every post in holdings.posts {
     every funder, _ in post.funding.shares {
       if dissolves(draft, funder) {
-        holdings.churches.any(church => church.parish_id == funder and church.weight > 0)
+        is_union
+          or holdings.churches.any(church => church.parish_id == funder and church.weight > 0)
       }
     }
   }
