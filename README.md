@@ -24,8 +24,9 @@ api /posts --json '{"title": "Vicar", "holder": "Ann Lee", "parish_id": 1, "hous
 api /schemes --json '{"title": "Divide Ashby", "predecessors": [1], "successors": [
   {"parish_id": 2, "churches": [1], "posts": [1]},
   {"parish_id": 3, "churches": [2], "houses": [1]}]}'
-api /schemes/1/plan            # what it would do
-api /schemes/1/enact -X POST
+plan=$(api /schemes/1/plan); echo "$plan"   # what it would do
+fingerprint=$(echo "$plan" | grep -o '"fingerprint":"[^"]*"')
+api /schemes/1/enact --json "{$fingerprint}"
 api '/posts?flagged=true'      # East pays 20666.67, West pays 10333.33, and the vicar has no house
 ```
 
@@ -40,7 +41,8 @@ Callers send a bearer token. ADMIN_TOKEN signs in as the office, which makes eve
 | `POST`, `GET /houses`; `PATCH`, `DELETE /houses/:id` | `parish_id` (when it's added), `address`; `?parish_id=` |
 | `POST`, `GET /posts`; `GET`, `PATCH`, `DELETE /posts/:id` | `title`, `holder` (null if it's vacant), `parish_id`, `house_id`, `stipend`, `contributions`; `?parish_id=`, `?flagged=` |
 | `POST`, `GET /schemes`; `GET`, `PUT`, `DELETE /schemes/:id` | `title`, `predecessors`, `successors` |
-| `GET /schemes/:id/plan`; `POST /schemes/:id/enact` | |
+| `GET /schemes/:id/plan` | |
+| `POST /schemes/:id/enact` | The `fingerprint` of the plan that you approve |
 | `POST`, `GET /accounts`; `DELETE /accounts/:id` | `name`, `role` (`office` or `treasurer`), a treasurer's `parish_id` |
 | `POST /accounts/:id/token` | It returns a new token, and ends the last one |
 
@@ -52,23 +54,27 @@ Amounts have up to two decimal places. A list has up to 100 `items`, and if ther
 |-|-|
 | `church_`, `house_` or `post_without_successor` | It would be left in a dissolved parish. A vacant post is flagged instead |
 | `church_`, `house_` or `post_not_in_scheme` | The scheme assigns it, but it isn't a predecessor's |
-| `parish_without_weight` | A dissolved parish funds a post, and no church with any weight has a successor to take that on |
+| `parish_without_weight` | A dissolved parish funds a post, and has neither a sole heir nor a church with any weight that has a successor |
 | `parish_not_active` | The parish is unknown, or has been dissolved |
+
+A dissolved parish has a **sole heir** if its churches all go to one successor, or if it has none and the scheme has just one successor. The heir gets its unlisted houses and posts, and its shares whole, even if its churches weigh nothing.
+
+**A plan's `fingerprint`** changes whenever anything that the plan shows does. An enactment gets 400 without one. Otherwise its refusals come in this order: 404, and then 409 with `scheme_enacted`, `plan_changed` or `scheme_blocked`. After `plan_changed`, read the plan again. So of two schemes that change the same post, read the second's plan after the first is enacted.
 
 ## What's proved, and what isn't
 **Proved of a post's funding:** the check on its contributions passes exactly when each is positive, they add up to the stipend, and no parish appears twice. That the routes make this check is only tested.
 
 **Proved of every plan,** whatever the draft, and whatever parishes, churches, houses and posts the planner is shown. The claims are on `Plan.of` in src/plan.stet, and src/rules.stet defines their terms.
 - Each post's contributions are still positive and add up to its stipend, with no parish twice.
-- Each parish pays its part of every earlier share, by the weight that it takes of that funder's churches, with each part rounded down or up to the cent. A funder whose churches weigh nothing keeps its share. A parish that the scheme doesn't name pays exactly what it did, provided that the planner is shown none of its churches.
-- Each church, house and post goes to the successor that lists it. One that isn't listed stays with a parish that continues. From a dissolved parish, an unlisted house or post follows the churches if they all go to one successor, and otherwise has none. A post with no parish isn't given one.
+- Each parish pays its part of every earlier share, by the weight that it takes of that funder's churches, with each part rounded down or up to the cent. If a funder's churches weigh nothing, or it has none, its sole heir takes its share whole, and without one it keeps it. A parish that the scheme doesn't name pays exactly what it did, provided that the planner is shown none of its churches.
+- Each church, house and post goes to the successor that lists it. One that isn't listed stays with a parish that continues. From a dissolved parish, an unlisted house or post goes to the sole heir, and otherwise has no successor. A post with no parish isn't given one.
 - A post keeps its house exactly when both end up in one parish, provided that they start in one. Its `before` is the post as it stood, and its flags say just what it will lack.
-- The obstacles are exactly those in the table above. There are none if the scheme names only active parishes and its predecessors' things, lists every church, house and occupied post of each parish that it dissolves, and dissolves no funder whose churches weigh nothing, provided that each occupied post starts with a parish.
+- The obstacles are exactly those in the table above. There are none if the scheme names only active parishes and its predecessors' things, lists every church, house and occupied post of each parish that it dissolves, and dissolves no funder whose churches weigh nothing, provided that each occupied post starts with a parish. If the scheme has just one successor, it needs no weights, and only has to list the churches.
 - A plan with no obstacles gives each occupied post, house and church a parish that it doesn't dissolve, and leaves no contribution with one that it does.
 
-**Proved of the server:** the code that carries a plan out is only ever given one that has no obstacles and was made in the same transaction. Every route asks for the staff role, except `GET /obligations` and `GET /healthz`, and those are read-only routes. That the office alone has that role is only tested.
+**Proved of the server:** the code that carries a plan out is only ever given one that has no obstacles, was made in the same transaction, and has the fingerprint that the enactment names. A fingerprint is the SHA-256 of the plan's JSON, and no two plans have the same JSON. That the hash covers that JSON, and is the one that the office is shown, is only tested. Every route asks for the staff role, except `GET /obligations` and `GET /healthz`, and those are read-only routes. That the office alone has that role is only tested.
 
-**Where the proofs stop.** They can't see what a SQL statement reads or writes, or who a token belongs to. They cover calls that return, and so not a request that panics or runs out of time.
+**Where the proofs stop.** They can't see what a SQL statement reads or writes, or who a token belongs to, and don't rule out a collision of SHA-256. They cover calls that return, and so not a request that panics or runs out of time.
 
 **Checked by the database** at every commit, whichever route or program wrote: contributions add up to the stipend, a parish funds a post once, an occupied post has a parish, a post's house is in its parish and serves no other post, a dissolved parish has and owes nothing and stays dissolved, and an enacted scheme is never changed or deleted. A test breaks each of these, and checks which rule refuses it.
 
@@ -77,5 +83,6 @@ Amounts have up to two decimal places. A list has up to 100 `items`, and if ther
 - Signing in, and what treasurers see. A treasurer tries every route in two dioceses that differ in a post's other funders, its stipend and its holder, and has to get the same replies. How long a reply takes isn't compared.
 - That a token does nothing once it has ended. Every route is tried with one that ends as the request arrives, and a write is raced against its clerk's removal.
 - That a scheme takes effect whole and once, through races and crashes.
+- That a fingerprint stays the same while its plan does, the order of an enactment's refusals, and that a change which arrives with an enactment either stops it or comes after it.
 - The routes' other checks, and the flags in `GET /posts`.
 - Size: test/large_diocese.py reorganizes 1,000 parishes on the built program.
