@@ -247,8 +247,6 @@ pub fn Plan.of(draft: Draft, holdings: Holdings) -> Plan {
 
   prove every obstacle: Obstacle {
     plan.leaves_behind(holdings.posts, obstacle) == rules.is_stranded(draft, holdings, obstacle)
-  } by {
-    cases obstacle.kind
   }
 
   plan.obstacles += stranded(plan, holdings.posts)
