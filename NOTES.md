@@ -1,18 +1,21 @@
 # Notes
 
 ## Open questions
-None. The owner has answered all ten, and the answers are under "Settled rules".
+1. **May a scheme shift the odd cents of a parish that it doesn't name?** The cents are dealt in order of funder, so a new funder can move another's to other months. Say parishes 1 and 2 each pay 120.06, and parish 3 succeeds parish 1 after June. Parish 2's odd cents move from the second half of the year to the first, so it's charged 120.00 that year. The post is still charged exactly, and parish 2's contribution is the same. For now the dealing is as the ticket says, and rule 4 is taken to be about yearly contributions.
 
 ## Rules that must always hold
 1. Every priest is paid in full: the contributions to a post add up to its stipend exactly, before and after any scheme.
 2. No parish is billed twice for a post: it appears only once among the post's funders.
 3. No priest or house is stranded: no parish is dissolved while an occupied post or a house lacks a successor.
 4. A successor pays its fair part, by the weights of the churches that it takes, and a parish outside a scheme pays what it did before.
-5. A dissolved parish has nothing and owes nothing.
-6. A scheme takes effect whole or not at all, and only once.
-7. A treasurer sees only their own parish's obligations, and changes nothing.
+5. A dissolved parish has nothing and owes nothing, and its balance is 0.
+6. A scheme takes effect whole or not at all, and only once. A billing or a payment comes wholly before it or wholly after.
+7. A treasurer sees only their own parish's obligations and entries, and changes nothing.
 8. A token that has ended does nothing: once its replacement or its account's removal has been answered, no write that was sent with it is saved, and a request that was still arriving gets 401.
 9. A scheme is enacted only if what it does is exactly the plan that the office approved.
+10. No money is lost or invented: the balances always add up to all that was billed less all that was paid.
+11. A month is billed whole and once, and twelve months in a row at one stipend charge exactly that stipend, whatever schemes come between.
+12. No entry is ever changed or removed, even if its post is abolished or its parish dissolved.
 
 ## Settled rules
 The spec is silent on these, and the owner has decided them.
@@ -21,19 +24,24 @@ The spec is silent on these, and the owner has decided them.
 - **A post or a house goes to the successor that the scheme names.** If it names none, they stay with a parish that continues, or go to a dissolved parish's *sole heir*. That's the successor that takes all of its churches, or if it has none, the scheme's only successor. Without a sole heir the service doesn't guess.
 - **A post's house has to belong to the post's parish.** A scheme that parts them takes the house from the post and flags it, even if a priest holds the post. That doesn't stop the scheme.
 - **A vacant post that has no successor is flagged as having no parish.** Its stipend is still funded in full until the office abolishes it.
-- **Treasurers don't follow their parish.** A dissolved parish's treasurer owes nothing and sees nothing of its successors. The office appoints theirs.
-- **A scheme takes effect at once,** and nothing is prorated. A stipend is a standing amount in the diocese's one currency, and payments aren't recorded.
+- **Treasurers don't follow their parish.** A dissolved parish's treasurer still sees its statement, and sees nothing of its successors. The office appoints theirs.
+- **A scheme takes effect at once,** and nothing is prorated, so it first shows in the next month billed. A stipend is a yearly amount in the diocese's one currency.
 - **An enactment names the plan that it approves,** by its fingerprint, which changes when anything that the plan shows does, and at no other time. If the plan is now another, the enactment is refused, and the clerk has to read it again to learn the new fingerprint.
 - **Dividing a united parish needn't give back the earlier shares,** since a union keeps only their sum. If two parishes with a church of weight 1 each pay 30,000 and 10,000, then unite and divide again, each pays 20,000. So weights have to be on one scale across the diocese, or be agreed again after a union.
-- **A sole heir takes the shares whole** of a dissolved parish whose churches weigh nothing, or that has none, on top of whatever else it pays. Without a sole heir, such a parish can't be dissolved while it funds a post. One that continues keeps its shares, even if it gives every church away.
+- **A sole heir takes the shares whole** of a dissolved parish whose churches weigh nothing, or that has none, on top of whatever else it pays. Without a sole heir, such a parish can't be dissolved while it funds a post or has a balance. One that continues keeps its shares, even if it gives every church away.
+- **A month charges every funder of every post,** vacant or not, a twelfth of its contribution as it is then, rounded down to the cent. The cents left over are dealt one to a month, afresh for each post. The funder with the lowest id starts at January, and each next one goes on where the last stopped, with January after December. That this depends on other funders is no breach of privacy.
+- **A dissolved parish's balance passes on as a share does,** and a credit is divided as the same debt would be. A parish that continues keeps its balance. Each parish gets one entry for its net change, which names no other parish.
 - **Post ids are in order,** though a treasurer can tell from the gaps that other posts exist.
 
 ## Other rules
 - A share is split by the total weight of the churches that each successor takes. Parts are rounded down to the cent, and the cents left over go to the successors that lost most by that. In a tie, the parish with the lowest id pays.
-- While a church has no successor, the blocked plan splits its parish's shares among the churches that have one.
+- While a church has no successor, the blocked plan splits its parish's shares and balance among the churches that have one.
 - A successor whose part is nothing isn't listed as a funder. A church may weigh 0, and a post may have a stipend of 0 and no funders.
 - A draft is planned afresh when it's enacted, from the weights, posts and houses as they are then. An enacted scheme's plan is kept as it was, with the fingerprint that was approved, and can't be undone except by another scheme. One that was enacted before there were fingerprints shows its saved plan's.
 - A fingerprint covers the order of a plan's lists too. `dissolved` and some obstacles are in the draft's order, so a redraft that only reorders them has to be read again. It doesn't cover what a plan leaves out, such as names, holders and the scheme's id.
+- A plan with no transfers has the fingerprint that it had before there were any. A billing or a payment changes a fingerprint only if it changes the balance of a parish that the scheme dissolves.
+- The month that's billed needn't be the calendar's, and a billing can't be undone. A wrong charge is put right by a payment. 2999-12 is the last month that can be billed.
+- Two payments may have the same reference, and both count. A payment may be more than is owed.
 - A scheme may have no successors, which is how to dissolve an empty parish that was added by mistake.
 - Only a scheme moves a church or a house. The office can move a post at any time.
 - A house serves at most one post, and can't be removed while it does. Only a vacant post can be abolished.
@@ -41,4 +49,4 @@ The spec is silent on these, and the owner has decided them.
 - A treasurer isn't shown a post's stipend or holder. The stipend would give away what another funder pays.
 - One account's writes take turns, and ending its token waits for those that are under way. A read that's under way finishes.
 - Parishes may share a name, so a successor can take its predecessor's.
-- A name has at most 200 characters, a weight is at most 1,000,000,000, an amount is at most 10,000,000,000, and a request's body is at most 64 KiB.
+- A name has at most 200 characters, a weight is at most 1,000,000,000, an amount is at most 10,000,000,000 (but a balance, a transfer or a month's total may be more), and a request's body is at most 64 KiB.
