@@ -158,6 +158,9 @@ pub Schemes is row_ids.Table {
   fn column() -> row_ids.Column { Schemes.whole().ids_in("id") }
 }
 
+pub type Entries {}
+Entries is tables.Shared { name = "entry" }
+
 // ## What the office reaches
 
 pub fn parishes(office: Office) -> sql.Writable<Parishes, sql.Everyone> {
@@ -192,12 +195,20 @@ pub fn schemes(office: Office) -> sql.Writable<Schemes, sql.Everyone> {
   Schemes.whole().for_staff(office.staff)
 }
 
+pub fn entries(office: Office) -> sql.Writable<Entries, sql.Everyone> {
+  Entries.whole().for_staff(office.staff)
+}
+
 // ## What a treasurer reaches
 
 pub data Obligation is Json, Row { post_id: PostId, title: Text, amount: Amount }
 
 pub fn own_parish(treasurer: Treasurer) -> sql.Rows<Parishes> {
   Parishes.rows().where("id = {treasurer.parish_id}").read_only()
+}
+
+pub fn own_entries(treasurer: Treasurer) -> sql.Rows<Entries> {
+  Entries.rows().where("parish_id = {treasurer.parish_id}").read_only()
 }
 
 pub fn own_obligations(treasurer: Treasurer) -> sql.Rows<Obligation> {

@@ -4,7 +4,7 @@ import server/scenarios
 import server/test_db
 import ./scenes {
   TestPost, TestSuccessor, enact_scheme, new_scheme, new_church, new_house, new_parish, new_post,
-  new_treasurer, office, scheme_body, with_server,
+  new_treasurer, office, pay, scheme_body, with_server,
 }
 
 with scenarios
@@ -28,6 +28,8 @@ fn set_up_parish(name: Str) -> Customer {
   _ = office().post("/accounts", `{"name":"Clerk","role":"office"}`)
   treasurer = new_treasurer(name, parish)
   _ = treasurer.get("/obligations?after={treasurer.get("/obligations?limit=1").text_at("next")}")
+  for _ in 0..2 { expect pay(parish, 25, "Paid by {name}").status() == 201 }
+  _ = treasurer.get("/statement?after={treasurer.get("/statement?limit=1").text_at("next")}")
 
   // This only works once, so it comes after the treasurer is there to try it.
   unchanged = new_scheme([neighbor], [TestSuccessor { parish_id: neighbor }])
@@ -36,9 +38,10 @@ fn set_up_parish(name: Str) -> Customer {
     people: [copy treasurer],
     staff: [office()],
     staff_only: [
-      "/accounts/*", "/churches/*", "/houses/*", "/parishes/*", "/posts/*", "/schemes/*",
+      "/accounts/*", "/balances", "/churches/*", "/houses/*", "/parishes/*", "/posts/*",
+      "/schemes/*",
     ],
-    refused: [(treasurer, "/* except /obligations /healthz")],
+    refused: [(treasurer, "/* except /obligations /statement /healthz")],
   }
 }
 

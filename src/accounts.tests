@@ -74,7 +74,7 @@ test "every route refuses a token that ended while the request was arriving" {
     var let_in = List<Text>()
     for (method, pattern) in served_routes() {
       if pattern == "/healthz" { continue }
-      id = if pattern == "/obligations" {
+      id = if pattern is "/obligations" | "/statement" {
         office().post("/accounts", treasurer).int_at("id")
       } else {
         new_clerk()

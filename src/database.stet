@@ -104,5 +104,22 @@ pub Migrations is db.Schema {
     db_rules.on_update("dissolved_parish_is_final", "parish", "old.dissolved_by is null"),
     db_rules.on_update("enacted_scheme_is_final", "scheme", "old.enacted_at is null"),
     db_rules.on_delete("enacted_scheme_is_kept", "scheme", "old.enacted_at is null"),
+    // `now()` is when a transaction began, which can be before the last entry was recorded.
+    db.step(
+      "create_entry",
+      """
+        create table entry (
+          parish_id bigint not null references parish,
+          number bigint not null,
+          at timestamptz not null default statement_timestamp(),
+          kind text not null,
+          amount numeric(19, 2) not null check (amount <> 0),
+          reference text,
+          primary key (parish_id, number),
+          constraint payment_has_reference check ((kind = 'payment') = (reference is not null)))
+        """,
+    ),
+    db_rules.on_update("entry_is_final", "entry", "false"),
+    db_rules.on_delete("entry_is_kept", "entry", "false"),
   ]
 }

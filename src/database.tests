@@ -4,7 +4,7 @@ import server/scenarios
 import server/test_db
 import ./scenes {
   TestPost, TestSuccessor, enact_scheme, new_church, new_house, new_parish, new_post, new_scheme,
-  new_treasurer, with_server,
+  new_treasurer, pay, with_server,
 }
 
 with scenarios
@@ -123,5 +123,19 @@ test "the database gives a parish to each treasurer's account, and to no other" 
     expect refused_by("update account set parish_id = null") == "treasurer_has_parish"
     expect refused_by("update account set role = 'office'") == "treasurer_has_parish"
     expect refused_by("update account set role = 'office', parish_id = null") is none
+  })
+}
+
+test "the database never changes or removes an entry" {
+  with_server(() => {
+    expect pay(new_parish("Ashby"), 100).status() == 201
+    expect refused_by("update entry set reference = 'Other'") == "entry_is_final"
+    expect refused_by("delete from entry") == "entry_is_kept"
+
+    add: Sql = "insert into entry (parish_id, number, kind, amount, reference)"
+    expect refused_by("{add} values (1, 1, 'payment', 5, 'Cash')") == "entry_pkey"
+    expect refused_by("{add} values (1, 2, 'payment', 0, 'Cash')") == "entry_amount_check"
+    expect refused_by("{add} values (1, 2, 'payment', 5, null)") == "payment_has_reference"
+    expect refused_by("{add} values (1, 2, 'payment', 5, 'Cash')") is none
   })
 }

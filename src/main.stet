@@ -15,9 +15,11 @@ import ./database
 import ./houses
 import ./obligations
 import ./parishes
+import ./payments
 import ./posts
 import ./reorganization
 import ./schemes
+import ./statements
 
 // The plan that's carried out was made in the same transaction, and hasn't been touched since.
 claim before reorganization.carry_out(_, _, _, carried) inside db.change {
@@ -28,10 +30,11 @@ claim before reorganization.carry_out(_, _, _, carried) inside db.change {
 claim never uses reorganization.carry_out except [schemes.enact]
 
 fn add_routes(edit router: http.Router<Credential>) {
-  // Only the office changes anything, and it alone reads more than one parish's obligations.
+  // Only the office changes anything, and it alone reads more than one parish's obligations or
+  // entries.
   claim before http.Router.adds(_, route, _) {
     route.entry is :staff
-      or (not route.writes and route.text is "GET /obligations" | "GET /healthz")
+      or (not route.writes and route.text is "GET /obligations" | "GET /statement" | "GET /healthz")
   }
 
   parishes.add_routes(edit router)
@@ -41,6 +44,8 @@ fn add_routes(edit router: http.Router<Credential>) {
   accounts.add_routes(edit router)
   obligations.add_routes(edit router)
   schemes.add_routes(edit router)
+  payments.add_routes(edit router)
+  statements.add_routes(edit router)
   router.health("/healthz", () => true)
 }
 

@@ -36,11 +36,17 @@ fn show_parish(office: Office, id: ParishId) -> Parish {
 }
 
 fn rename_parish(office: Office, edit tx: Tx, id: ParishId, details: ParishDetails) -> Parish {
-  parish = error.found(tx.find<Parish>(access.parishes(office), id))
-  if parish.dissolved_by is not none { fail dissolved(id) }
+  parish = find_active(office, edit tx, id)
   renamed = Parish { ..parish, name: details.name }
   tx.save(access.parishes(office), parish, renamed)
   renamed
+}
+
+// For a parish that a request's path names.
+pub fn find_active(office: Office, edit tx: Tx, id: ParishId) -> Parish {
+  parish = error.found(tx.find<Parish>(access.parishes(office), id))
+  if parish.dissolved_by is not none { fail dissolved(id) }
+  parish
 }
 
 pub fn active_among(office: Office, edit tx: Tx, ids: [ParishId]) -> Set<ParishId> {

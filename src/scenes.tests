@@ -109,3 +109,30 @@ pub fn enact_with(id: Int, fingerprint: Str) -> Reply {
 
 // Reads the scheme's plan, and approves it.
 pub fn enact_scheme(id: Int) -> Reply { enact_with(id, fingerprint_of(id)) }
+
+pub fn pay(parish: Int, amount: Money, reference: Str = "Cheque 1") -> Reply {
+  body = json.object().put("amount", amount).put("reference", reference).finish()
+  office().post("/parishes/{parish}/payments", body)
+}
+
+// The active parishes', in order of id.
+pub fn balances() -> List<Money> {
+  listed = office().get("/balances")
+  List.filled_by(listed.int_at("items.size"), i => money_at(listed, "items.{i}.balance"))
+}
+
+pub fn money_at(reply: Reply, path: Str) -> Money {
+  Money.read(reply.json_at(path)) else panic("that's an amount")
+}
+
+// Each entry on a page of a statement, as all of its JSON but its time.
+pub fn entries_in(statement: Reply) -> List<Text> {
+  List.filled_by(statement.int_at("items.size"), i => {
+    time = "\"at\":{statement.json_at("items.{i}.at")},"
+    statement.json_at("items.{i}").replace(time, "")
+  })
+}
+
+pub fn entries_of(parish: Int) -> List<Text> {
+  entries_in(office().get("/parishes/{parish}/statement"))
+}

@@ -1,0 +1,54 @@
+// What each parish has been charged and has paid. Entries are only ever added.
+import json { Json }
+import sql { Row }
+import server/db { Tx }
+import ./access { Office, ParishId }
+import ./funding { Money }
+
+pub type Kind = payment
+pub Kind is Json
+pub Kind is Row
+
+// `amount` is what it adds to the balance. Each kind has its own few of the other fields.
+pub data Entry is Json, Row { kind: Kind, amount: Money, reference: Text? = none }
+
+pub fn Entry.payment(paid: Money, reference: Str) -> Entry {
+  Entry { kind: :payment, amount: -paid, reference }
+}
+
+data NumberedEntry is Row { parish_id: ParishId, number: Int, entry: Entry }
+data LastNumber is Row { parish_id: ParishId, number: Int }
+
+// Adds each entry to the end of its parish's statement. Each parish's entries are numbered apart,
+// so that a page's cursor tells a treasurer nothing of other parishes. It also makes overlapping
+// writes take turns, so no entry turns up behind one that has already been read.
+pub fn record(office: Office, edit tx: Tx, take entries: List<(ParishId, Entry)>) {
+  parish_ids = Set.of(entries.map(each => each.0)).keys()
+  last_numbers = tx.all<LastNumber>("""
+    select id as parish_id,
+      (select coalesce(max(number), 0) from {access.entries(office)} where parish_id = parish.id)
+        as number
+    from {access.parishes(office)} where id = any({parish_ids})
+    """)
+
+  var numbers = Map.of(last_numbers, last => (last.parish_id, last.number))
+  var rows = List<NumberedEntry>()
+  for (parish_id, entry) in take entries {
+    numbers[parish_id] += 1
+    rows.push(NumberedEntry { parish_id, number: numbers[parish_id], entry })
+  }
+
+  _ = tx.insert_all(access.entries(office), rows)
+}
+
+pub data Balance is Json, Row { parish_id: ParishId, name: Text, balance: Money }
+
+// The balance of each active parish.
+pub fn balances(office: Office) -> sql.Rows<Balance> {
+  """
+    select id as parish_id, name,
+      (select coalesce(sum(amount), 0) from {access.entries(office)} where parish_id = parish.id)
+        as balance
+    from {access.parishes(office)} where dissolved_by is null
+    """
+}
