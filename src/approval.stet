@@ -4,16 +4,35 @@ import format { Flat }
 import json { Json }
 import sha256
 import server/row_ids
-import ./plan { Plan }
+import ./access { ParishId }
+import ./plan { ChurchMove, HouseMove, Obstacle, Plan, PostChange }
+import ./transfer { Transfer }
 
-// This is a hash of all that the plan shows. It isn't saved, so a change to the plan's JSON would
-// change the fingerprints of enacted schemes, unless it began by saving those.
-pub fn fingerprint(plan: Plan) -> Text { codec.hex(sha256.sha256(json.encode(plan))) }
+// This is a hash of all that the plan shows.
+pub fn fingerprint(plan: Plan) -> Text { codec.hex(sha256.sha256(json.encode(Hashed.of(plan)))) }
+
+// A fingerprint isn't saved, so an enacted scheme keeps its own only while this JSON stays the
+// same. That's why a field that plans didn't always have is left out when it's empty.
+data Hashed {
+  obstacles: List<Obstacle>,
+  dissolved: List<ParishId>,
+  churches: List<ChurchMove>,
+  houses: List<HouseMove>,
+  posts: List<PostChange>,
+  transfers: List<Transfer> = [],
+}
+
+Hashed is Json { omits_defaults = true }
+
+fn Hashed.of(take plan: Plan) -> Hashed {
+  Plan { obstacles, dissolved, churches, houses, posts, transfers } = take plan
+  Hashed { obstacles, dissolved, churches, houses, posts, transfers }
+}
 
 // What's hashed leaves nothing out, so two plans share a fingerprint only if SHA-256 collides.
 pub proof fn plans_are_written_apart(a: Plan, b: Plan) {
-  claim if json.encode(a) == json.encode(b) {
-    json.try_decode<Plan>(json.encode(a)) == a and a == b
+  claim if json.encode(Hashed.of(a)) == json.encode(Hashed.of(b)) {
+    json.try_decode<Hashed>(json.encode(Hashed.of(a))) == Hashed.of(a) and a == b
   }
 }
 

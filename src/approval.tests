@@ -171,6 +171,7 @@ test "a plan that was saved before there were fingerprints is shown, with one th
 
   with_rows([insert], () => {
     hash = "14e540dd83960896336895ac6cb16cd7628276bc127dd2bd4b4a7f9e0db28a15"
-    expect office().get("/schemes/1/plan").body == "\{\"fingerprint\":\"{hash}\",{saved[1..]}"
+    expect office().get("/schemes/1/plan").body
+      == "\{\"fingerprint\":\"{hash}\",{saved[1..saved.size - 1]},\"transfers\":[]}"
   })
 }

@@ -121,5 +121,28 @@ pub Migrations is db.Schema {
     ),
     db_rules.on_update("entry_is_final", "entry", "false"),
     db_rules.on_delete("entry_is_kept", "entry", "false"),
+    db.step(
+      "add_transfers",
+      """
+        alter table entry
+          add scheme_id bigint references scheme,
+          add constraint transfer_has_scheme check ((kind = 'transfer') = (scheme_id is not null));
+        create unique index one_transfer_for_each_parish on entry (scheme_id, parish_id)
+          where scheme_id is not null
+        """,
+    ),
+    db_rules.always(
+      "transfers_cancel_out",
+      "scheme",
+      "(select coalesce(sum(amount), 0) from entry where scheme_id = scheme.id) = 0",
+    ),
+    db_rules.always(
+      "dissolved_parish_has_no_balance",
+      "parish",
+      """
+        dissolved_by is null
+          or (select coalesce(sum(amount), 0) from entry where parish_id = parish.id) = 0
+        """,
+    ),
   ]
 }

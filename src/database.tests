@@ -126,6 +126,26 @@ test "the database gives a parish to each treasurer's account, and to no other" 
   })
 }
 
+test "the database leaves no balance with a dissolved parish, and lets no scheme invent money" {
+  with_server(() => {
+    (ashby, barton, colby) = (new_parish("Ashby"), new_parish("Barton"), new_parish("Colby"))
+    for parish in [ashby, colby] { _ = pay(parish, 100) }
+    scheme = new_scheme([ashby], [TestSuccessor { parish_id: barton }])
+    expect enact_scheme(scheme).status() == 200
+
+    rule = "dissolved_parish_has_no_balance"
+    expect refused_by("update parish set dissolved_by = {scheme} where id = {colby}") == rule
+    add: Sql = "insert into entry (parish_id, number, kind, amount, reference, scheme_id)"
+    expect refused_by("{add} values ({ashby}, 9, 'payment', 5, 'Cash', null)") == rule
+    expect refused_by("{add} values ({colby}, 9, 'transfer', 5, null, {scheme})")
+      == "transfers_cancel_out"
+    expect refused_by("{add} values ({barton}, 9, 'transfer', 5, null, {scheme})")
+      == "one_transfer_for_each_parish"
+    expect refused_by("{add} values ({colby}, 9, 'transfer', 5, null, null)")
+      == "transfer_has_scheme"
+  })
+}
+
 test "the database never changes or removes an entry" {
   with_server(() => {
     expect pay(new_parish("Ashby"), 100).status() == 201

@@ -1,6 +1,7 @@
-// How one parish's share of a stipend is divided among its successors.
+// How one parish's share of a stipend, or its balance, is divided among its successors.
 import ./access { ParishId }
-import ./funding { Amount, Contribution }
+import ./funding { Amount, Contribution, Money }
+import ./transfer { Transfer }
 
 // A successor, with the total weight of the churches that it takes from the parish.
 pub data Heir { parish_id: ParishId, weight: Size }
@@ -63,9 +64,21 @@ pub fn Division.split(self, amount: Amount) -> List<Contribution> {
     parts_are_rounded(self, amount.units, result, parish)
   }
 
-  parts = amount.split_by_weights(@heirs.map(heir => Int(heir.weight)))
-    else panic("a division has some weight")
+  parts = @parts_of(amount)
   List.filled_by(parts.size, i => Contribution { parish_id: @heirs[i].parish_id, amount: parts[i] })
+}
+
+// Divides a balance as `split` does a share, and a credit as it would the same debt.
+pub fn Division.pass_on(self, from: ParishId, balance: Money) -> List<Transfer> {
+  parts = @parts_of(balance)
+  List
+    .filled_by(parts.size, i => Transfer { from, to: @heirs[i].parish_id, amount: parts[i] })
+    .filter(each => each.amount != 0)
+}
+
+fn Division.parts_of(self, amount: Money) -> List<Money> {
+  amount.split_by_weights(@heirs.map(heir => Int(heir.weight)))
+    else panic("a division has some weight")
 }
 
 proof fn parts_are_rounded(

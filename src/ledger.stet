@@ -2,18 +2,27 @@
 import json { Json }
 import sql { Row }
 import server/db { Tx }
-import ./access { Office, ParishId }
+import ./access { Office, ParishId, SchemeId }
 import ./funding { Money }
 
-pub type Kind = payment
+pub type Kind = payment | transfer
 pub Kind is Json
 pub Kind is Row
 
 // `amount` is what it adds to the balance. Each kind has its own few of the other fields.
-pub data Entry is Json, Row { kind: Kind, amount: Money, reference: Text? = none }
+pub data Entry is Json, Row {
+  kind: Kind,
+  amount: Money,
+  reference: Text? = none,
+  scheme_id: SchemeId? = none,
+}
 
 pub fn Entry.payment(paid: Money, reference: Str) -> Entry {
   Entry { kind: :payment, amount: -paid, reference }
+}
+
+pub fn Entry.transfer(net_change: Money, scheme_id: SchemeId) -> Entry {
+  Entry { kind: :transfer, amount: net_change, scheme_id }
 }
 
 data NumberedEntry is Row { parish_id: ParishId, number: Int, entry: Entry }
@@ -51,4 +60,9 @@ pub fn balances(office: Office) -> sql.Rows<Balance> {
         as balance
     from {access.parishes(office)} where dissolved_by is null
     """
+}
+
+pub fn balances_of(office: Office, edit tx: Tx, ids: [ParishId]) -> Map<ParishId, Money> {
+  rows = tx.all<Balance>("select * from {balances(office)} where parish_id = any({ids})")
+  Map.of(rows, each => (each.parish_id, each.balance))
 }

@@ -4,11 +4,12 @@ import json { Json }
 import ./access { ChurchId, HouseId, ParishId, PostId }
 import ./churches { Church }
 import ./draft { Draft }
-import ./funding { Amount, Contribution, Funding }
+import ./funding { Amount, Contribution, Funding, Money }
 import ./houses { House }
 import ./placement { Flag, Placement }
 import ./rules
 import ./succession { Succession, Terms }
+import ./transfer { Transfer }
 
 pub data Post { id: PostId, is_occupied: Bool, placement: Placement, funding: Funding }
 
@@ -18,6 +19,7 @@ pub data Holdings {
   churches: List<Church>,          // the predecessors'
   houses: List<House>,             // the predecessors'
   posts: List<Post>,               // those that a predecessor has or funds
+  balances: Map<ParishId, Money>,  // the predecessors'
 }
 
 // `id` is that of the parish, church, house or post that the kind begins with.
@@ -55,6 +57,7 @@ pub data Plan {
   churches: List<ChurchMove>,
   houses: List<HouseMove>,
   posts: List<PostChange>,
+  transfers: List<Transfer> = [],  // A plan that was saved before there were balances has none.
 }
 
 pub Plan is Json { is_saved = true }
@@ -227,6 +230,7 @@ pub fn Plan.of(draft: Draft, holdings: Holdings) -> Plan {
       }
     }),
     posts: holdings.posts.map(post => change_of(succession, post)),
+    transfers: succession.transfers(holdings.balances),
   }
 
   prove every i, post in holdings.posts {
@@ -245,11 +249,13 @@ pub fn Plan.of(draft: Draft, holdings: Holdings) -> Plan {
     )
   }
 
+  unpassed = succession.keeping_a_balance(holdings.balances)
   prove every obstacle: Obstacle {
-    plan.leaves_behind(holdings.posts, obstacle) == rules.is_stranded(draft, holdings, obstacle)
+    plan.leaves_behind(holdings.posts, unpassed, obstacle)
+      == rules.is_stranded(draft, holdings, obstacle)
   }
 
-  plan.obstacles += stranded(plan, holdings.posts)
+  plan.obstacles += stranded(plan, holdings.posts, unpassed)
   plan
 }
 
@@ -383,7 +389,12 @@ fn foreign_posts(terms: Terms, holdings: Holdings) -> List<PostId> {
   terms.posts.keys().filter(id => not own.has(id))
 }
 
-spec fn Plan.leaves_behind(self, posts: [Post], obstacle: Obstacle) -> Bool {
+spec fn Plan.leaves_behind(
+  self,
+  posts: [Post],
+  unpassed: Set<ParishId>,
+  obstacle: Obstacle,
+) -> Bool {
   id = obstacle.id
   match obstacle.kind {
     :church_without_successor =>
@@ -393,16 +404,20 @@ spec fn Plan.leaves_behind(self, posts: [Post], obstacle: Obstacle) -> Bool {
       @posts[i].id.value == id and posts[i].is_occupied and @posts[i].after.parish_id is none
     }
     :parish_without_weight => @dissolved.has(ParishId(id))
-      and @posts.any(post => post.after.contributions.any(each => each.parish_id == ParishId(id)))
+      and (unpassed.has(ParishId(id))
+        or @posts.any(post => post.after.contributions.any(each => each.parish_id == ParishId(id))))
     else => false
   }
 }
 
 // Finds what the plan would leave behind in a dissolved parish. A vacant post doesn't count, since
-// it can be left with no parish.
-fn stranded(plan: Plan, posts: [Post]) -> List<Obstacle> {
+// it can be left with no parish. `unpassed` has the parishes whose balance can't be passed on.
+fn stranded(plan: Plan, posts: [Post], unpassed: Set<ParishId>) -> List<Obstacle> {
   require posts.size == plan.posts.size
-  claim every obstacle: Obstacle { result.has(obstacle) == plan.leaves_behind(posts, obstacle) }
+  claim every obstacle: Obstacle {
+    result.has(obstacle) == plan.leaves_behind(posts, unpassed, obstacle)
+  }
+
   claim every church in plan.churches {
     if result.is_empty() { church.to is not none }
   }
@@ -444,7 +459,7 @@ fn stranded(plan: Plan, posts: [Post]) -> List<Obstacle> {
   funders =
     Set.of(plan.posts.flat_map(change => change.after.contributions.map(each => each.parish_id)))
   for id in plan.dissolved {
-    if funders.has(id) {
+    if funders.has(id) or unpassed.has(id) {
       found.push(Obstacle { kind: :parish_without_weight, id: id.value })
     }
   }

@@ -20,6 +20,7 @@ fn holdings(is_occupied: Bool, weights: [churches.Weight] = [2, 1]) -> Holdings 
         funding: Funding.of(100, [Contribution { parish_id: ashby, amount: 100 }]),
       },
     ],
+    balances: Map(),
   }
 }
 
@@ -75,6 +76,7 @@ test "a scheme can't assign what isn't its predecessors', or use a parish that i
     churches: [],
     houses: [],
     posts: holdings(true).posts,
+    balances: Map(),
   }
 
   expect obstacles(draft, only_funded) == [

@@ -4,9 +4,11 @@ import ./access { Office, ParishId, SchemeId }
 import ./churches { Church }
 import ./draft { Draft }
 import ./houses { House }
+import ./ledger { Entry }
 import ./parishes
 import ./plan { Holdings, Plan, Post }
 import ./posts { PostRow }
+import ./transfer
 
 // Returns what the draft would do to the diocese as it is now.
 pub fn plan_for(office: Office, edit tx: Tx, draft: Draft) -> Plan {
@@ -19,7 +21,8 @@ pub fn plan_for(office: Office, edit tx: Tx, draft: Draft) -> Plan {
     select * from {access.houses(office)} where parish_id = any({draft.predecessors}) order by id
     """)
   posts = posts_of(office, edit tx, draft.predecessors)
-  Plan.of(draft, Holdings { active_parishes, churches, houses, posts })
+  balances = ledger.balances_of(office, edit tx, draft.predecessors)
+  Plan.of(draft, Holdings { active_parishes, churches, houses, posts, balances })
 }
 
 // Returns the posts that these parishes have or fund.
@@ -68,6 +71,13 @@ pub fn carry_out(office: Office, edit tx: Tx, scheme: SchemeId, plan: Plan) {
     office,
     edit tx,
     Map.of(plan.posts, post => (post.id, copy post.after.contributions)),
+  )
+
+  changes = transfer.net_changes(plan.transfers)
+  ledger.record(
+    office,
+    edit tx,
+    changes.map((parish, change) => (parish, Entry.transfer(change, scheme))),
   )
   tx.execute("""
     update {access.parishes(office)} set dissolved_by = {scheme} where id = any({plan.dissolved})

@@ -6,7 +6,7 @@ import ./access { ChurchId, HouseId, ParishId, PostId }
 import ./churches { Church }
 import ./division { Portion }
 import ./draft { Draft, Successor }
-import ./funding { Contribution, Funding }
+import ./funding { Contribution, Funding, Money }
 import ./plan { Holdings, Obstacle, Post }
 
 // ## Where things go
@@ -153,6 +153,13 @@ pub spec fn is_outsider(draft: Draft, churches: [Church], parish: ParishId) -> B
     and churches.all(church => church.parish_id != parish)
 }
 
+// ## Balances
+
+// In cents.
+pub spec fn balance_of(balances: Map<ParishId, Money>, parish: ParishId) -> Int {
+  if balances.get(parish) is some(balance) { balance.units } else { 0 }
+}
+
 // ## What stops a scheme
 
 // README.md has this as a table.
@@ -208,7 +215,8 @@ pub spec fn is_stranded(draft: Draft, holdings: Holdings, obstacle: Obstacle) ->
     )
     :parish_without_weight => dissolves(draft, ParishId(id))
       and keeps_its_shares(draft, churches, ParishId(id))
-      and holdings.posts.any(post => post.funding.shares.has(ParishId(id)))
+      and (balance_of(holdings.balances, ParishId(id)) != 0
+        or holdings.posts.any(post => post.funding.shares.has(ParishId(id))))
     else => false
   }
 }
@@ -267,5 +275,11 @@ spec fn provides_for_everything(draft: Draft, holdings: Holdings) -> Bool {
     }
   }
 
-  has_churches and has_houses and has_priests and has_weights
+  can_pass_balances = every parish, balance in holdings.balances {
+    if dissolves(draft, parish) and balance != 0 {
+      is_union or holdings.churches.any(church => church.parish_id == parish and church.weight > 0)
+    }
+  }
+
+  has_churches and has_houses and has_priests and has_weights and can_pass_balances
 }

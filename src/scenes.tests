@@ -136,3 +136,31 @@ pub fn entries_in(statement: Reply) -> List<Text> {
 pub fn entries_of(parish: Int) -> List<Text> {
   entries_in(office().get("/parishes/{parish}/statement"))
 }
+
+// ## The diocese in the cases on billing
+
+pub const ashby = 1
+pub const east = 2
+pub const west = 3
+pub const colby = 4
+
+// Ashby has St Mary, of weight 2, St John, of weight 1, and post 1, which it funds with Colby.
+pub fn set_up_diocese(from_ashby: Money = 20_000, from_colby: Money = 10_000) {
+  for name in ["Ashby", "East", "West", "Colby"] { _ = new_parish(name) }
+  for weight in [2, 1] { _ = new_church(ashby, weight) }
+  _ = new_post(TestPost { parish: ashby, shares: [(ashby, from_ashby), (colby, from_colby)] })
+}
+
+// It dissolves Ashby, and gives St Mary and the post to East, and St John to West.
+pub fn divide_ashby() -> Int {
+  to_east = TestSuccessor { parish_id: east, churches: [1], posts: [1] }
+  new_scheme([ashby], [to_east, TestSuccessor { parish_id: west, churches: [2] }])
+}
+
+pub fn transfers_of(scheme: Int) -> List<(Int, Int, Money)> {
+  plan = office().get("/schemes/{scheme}/plan")
+  List.filled_by(plan.int_at("transfers.size"), i => {
+    at = "transfers.{i}"
+    (plan.int_at("{at}.from"), plan.int_at("{at}.to"), money_at(plan, "{at}.amount"))
+  })
+}

@@ -1,10 +1,11 @@
-// Where a draft sends each church, house, post and share of a stipend.
+// Where a draft sends each church, house, post, share of a stipend and balance.
 import ./access { ChurchId, HouseId, ParishId, PostId }
 import ./churches { Church }
 import ./division { Division, Heir }
 import ./draft { Draft }
-import ./funding
+import ./funding { Money }
 import ./rules
+import ./transfer { Transfer }
 
 // A draft, arranged for looking things up.
 pub type Terms {
@@ -225,4 +226,22 @@ pub fn Succession.post_goes_to(self, post: PostId, from: ParishId) -> ParishId? 
 // Where a parish's houses and posts go if the draft doesn't assign them.
 fn Succession.carried_to(self, from: ParishId) -> ParishId? {
   if @terms.dissolves(from) { @sole_heirs.get(from) } else { from }
+}
+
+// A dissolved parish's balance passes on as its shares do, and any other parish keeps its own. The
+// result is in order of `from`, and then of `to`.
+pub fn Succession.transfers(self, balances: Map<ParishId, Money>) -> List<Transfer> {
+  var transfers = List<Transfer>()
+  for parish, balance in balances {
+    if @terms.dissolves(parish) and @divisions.get(parish) is some(division) {
+      transfers += division.pass_on(parish, balance)
+    }
+  }
+
+  transfers.sorted_by(each => (each.from.value, each.to.value))
+}
+
+// Returns the parishes that have a balance, and no division to pass it on by.
+pub fn Succession.keeping_a_balance(self, balances: Map<ParishId, Money>) -> Set<ParishId> {
+  Set.of(balances.keys().filter(parish => balances[parish] != 0 and not @divisions.has(parish)))
 }
