@@ -161,6 +161,9 @@ pub Schemes is row_ids.Table {
 pub type Entries {}
 Entries is tables.Shared { name = "entry" }
 
+pub type Billings {}
+Billings is tables.Shared { name = "billing" }
+
 // ## What the office reaches
 
 pub fn parishes(office: Office) -> sql.Writable<Parishes, sql.Everyone> {
@@ -197,6 +200,10 @@ pub fn schemes(office: Office) -> sql.Writable<Schemes, sql.Everyone> {
 
 pub fn entries(office: Office) -> sql.Writable<Entries, sql.Everyone> {
   Entries.whole().for_staff(office.staff)
+}
+
+pub fn billings(office: Office) -> sql.Writable<Billings, sql.Everyone> {
+  Billings.whole().for_staff(office.staff)
 }
 
 // ## What a treasurer reaches

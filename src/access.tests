@@ -3,13 +3,14 @@ import server/request_search
 import server/scenarios
 import server/test_db
 import ./scenes {
-  TestPost, TestSuccessor, enact_scheme, new_scheme, new_church, new_house, new_parish, new_post,
-  new_treasurer, office, pay, scheme_body, with_server,
+  TestPost, TestSuccessor, bill, enact_scheme, new_scheme, new_church, new_house, new_parish,
+  new_post, new_treasurer, office, pay, scheme_body, with_server,
 }
 
 with scenarios
 
-// Each request here gives the test a working one to copy.
+// Each request here gives the test a working one to copy. There's no billing, since that would
+// rightly change the other customer's balance.
 fn set_up_parish(name: Str) -> Customer {
   (parish, neighbor) = (new_parish(name), new_parish("beside {name}"))
   church = new_church(parish, weight: 1)
@@ -38,8 +39,8 @@ fn set_up_parish(name: Str) -> Customer {
     people: [copy treasurer],
     staff: [office()],
     staff_only: [
-      "/accounts/*", "/balances", "/churches/*", "/houses/*", "/parishes/*", "/posts/*",
-      "/schemes/*",
+      "/accounts/*", "/balances", "/billings", "/churches/*", "/houses/*", "/parishes/*",
+      "/posts/*", "/schemes/*",
     ],
     refused: [(treasurer, "/* except /obligations /statement /healthz")],
   }
@@ -58,6 +59,8 @@ test "no run of requests gets a 500, as one that broke a rule of the database wo
   set_time_limit(5m)
   request_search.run(with_server, seed, requests: 200, name => {
     _ = office().delete("/posts/{new_post(TestPost { parish: none, holder: none })}")
-    Customer { people: [office()] + set_up_parish(name).people }
+    treasurers = set_up_parish(name).people
+    expect bill("2027-0{office().get("/billings").int_at("items.size") + 1}").status() == 201
+    Customer { people: [office()] + treasurers }
   })
 }

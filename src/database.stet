@@ -144,5 +144,36 @@ pub Migrations is db.Schema {
           or (select coalesce(sum(amount), 0) from entry where parish_id = parish.id) = 0
         """,
     ),
+    // A month is written as 2027-01. A charge outlives its post, so `post_id` isn't a foreign key.
+    db.step(
+      "create_billing",
+      """
+        create table billing (month text primary key, total numeric(19, 2) not null);
+        alter table entry
+          add month text references billing,
+          add post_id bigint,
+          add title text,
+          add constraint charge_has_month_and_post
+            check (num_nonnulls(month, post_id, title) = case kind when 'charge' then 3 else 0 end);
+        create unique index one_charge_for_each_funder on entry (month, post_id, parish_id)
+          where month is not null
+        """,
+    ),
+    db_rules.always(
+      "billing_adds_up",
+      "billing",
+      "total = (select coalesce(sum(amount), 0) from entry where month = billing.month)",
+    ),
+    db_rules.on_insert(
+      "months_are_in_a_row",
+      "billing",
+      """
+        not exists (select 1 from billing where month <> new.month)
+          or to_date(new.month, 'YYYY-MM') - interval '1 month'
+            = (select to_date(max(month), 'YYYY-MM') from billing where month <> new.month)
+        """,
+    ),
+    db_rules.on_update("billing_is_final", "billing", "false"),
+    db_rules.on_delete("billing_is_kept", "billing", "false"),
   ]
 }

@@ -3,8 +3,8 @@ import sql
 import server/scenarios
 import server/test_db
 import ./scenes {
-  TestPost, TestSuccessor, enact_scheme, new_church, new_house, new_parish, new_post, new_scheme,
-  new_treasurer, pay, with_server,
+  TestPost, TestSuccessor, bill, enact_scheme, new_church, new_house, new_parish, new_post,
+  new_scheme, new_treasurer, pay, with_server,
 }
 
 with scenarios
@@ -157,5 +157,33 @@ test "the database never changes or removes an entry" {
     expect refused_by("{add} values (1, 2, 'payment', 0, 'Cash')") == "entry_amount_check"
     expect refused_by("{add} values (1, 2, 'payment', 5, null)") == "payment_has_reference"
     expect refused_by("{add} values (1, 2, 'payment', 5, 'Cash')") is none
+  })
+}
+
+test "the database keeps each month billed whole, once and in its turn" {
+  with_server(() => {
+    ashby = new_parish("Ashby")
+    _ = new_post(TestPost { parish: ashby, shares: [(ashby, 12)] })
+    expect bill("2027-12").status() == 201
+
+    add: Sql = "insert into entry (parish_id, number, kind, amount, month, post_id, title)"
+    expect refused_by("{add} values (1, 2, 'charge', 1, '2027-12', 2, 'Curate')")
+      == "billing_adds_up"
+    expect refused_by("{add} values (1, 2, 'charge', 1, '2027-12', 1, 'Vicar')")
+      == "one_charge_for_each_funder"
+    expect refused_by("{add} values (1, 2, 'charge', 1, '2028-01', 1, 'Vicar')")
+      == "entry_month_fkey"
+    expect refused_by("{add} values (1, 2, 'charge', 1, null, 1, 'Vicar')")
+      == "charge_has_month_and_post"
+
+    expect refused_by("insert into billing values ('2028-01', 1)") == "billing_adds_up"
+    expect refused_by("insert into billing values ('2027-12', 0)") == "billing_pkey"
+    for month in ["2027-11", "2028-02"] {
+      expect refused_by("insert into billing values ({month}, 0)") == "months_are_in_a_row"
+    }
+
+    expect refused_by("insert into billing values ('2028-01', 0)") is none
+    expect refused_by("update billing set month = '2028-02' where total = 0") == "billing_is_final"
+    expect refused_by("delete from billing where total = 0") == "billing_is_kept"
   })
 }

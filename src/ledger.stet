@@ -2,10 +2,11 @@
 import json { Json }
 import sql { Row }
 import server/db { Tx }
-import ./access { Office, ParishId, SchemeId }
+import ./access { Office, ParishId, PostId, SchemeId }
+import ./fields { Month }
 import ./funding { Money }
 
-pub type Kind = payment | transfer
+pub type Kind = charge | payment | transfer
 pub Kind is Json
 pub Kind is Row
 
@@ -13,8 +14,16 @@ pub Kind is Row
 pub data Entry is Json, Row {
   kind: Kind,
   amount: Money,
+  month: Month? = none,
+  post_id: PostId? = none,
+  title: Text? = none,
   reference: Text? = none,
   scheme_id: SchemeId? = none,
+}
+
+// It keeps the post's title, since the post may later be retitled or abolished.
+pub fn Entry.charge(amount: Money, month: Month, post_id: PostId, title: Str) -> Entry {
+  Entry { kind: :charge, amount, month, post_id, title }
 }
 
 pub fn Entry.payment(paid: Money, reference: Str) -> Entry {

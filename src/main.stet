@@ -10,6 +10,7 @@ import server/db { Db }
 import server/http
 import ./access { Credential, Role }
 import ./accounts
+import ./billings
 import ./churches
 import ./database
 import ./houses
@@ -44,6 +45,7 @@ fn add_routes(edit router: http.Router<Credential>) {
   accounts.add_routes(edit router)
   obligations.add_routes(edit router)
   schemes.add_routes(edit router)
+  billings.add_routes(edit router)
   payments.add_routes(edit router)
   statements.add_routes(edit router)
   router.health("/healthz", () => true)

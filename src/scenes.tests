@@ -110,6 +110,10 @@ pub fn enact_with(id: Int, fingerprint: Str) -> Reply {
 // Reads the scheme's plan, and approves it.
 pub fn enact_scheme(id: Int) -> Reply { enact_with(id, fingerprint_of(id)) }
 
+pub fn month_body(month: Str) -> Text { json.object().put("month", month).finish() }
+
+pub fn bill(month: Str) -> Reply { office().post("/billings", month_body(month)) }
+
 pub fn pay(parish: Int, amount: Money, reference: Str = "Cheque 1") -> Reply {
   body = json.object().put("amount", amount).put("reference", reference).finish()
   office().post("/parishes/{parish}/payments", body)

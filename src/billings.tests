@@ -1,0 +1,161 @@
+import tasks
+import server/scenarios { Reply }
+import ./scenes {
+  TestPost, ashby, balances, bill, colby, divide_ashby, east, enact_scheme, entries_in, entries_of,
+  money_at, month_body, new_post, new_treasurer, office, pay, set_up_diocese, signed_in,
+  transfers_of, west, with_server,
+}
+
+with scenarios
+
+fn in_2027(month: Int) -> Text { "2027-{month.zero_pad(2)}" }
+
+fn expect_billed(month: Str, total: Money) {
+  billed = bill(month)
+  expect billed.status() == 201 and billed.text_at("month") == month
+  expect money_at(billed, "total") == total
+}
+
+fn charge(amount: Money, month: Str, title: Str = "Vicar", post: Int = 1) -> Text {
+  "\{\"kind\":\"charge\",\"amount\":{amount},\"month\":\"{month}\",\"post_id\":{post},\"title\":\"{title}\"}"
+}
+
+fn is_wrong_month(reply: Reply) -> Bool {
+  reply.status() == 409 and reply.text_at("code") == "wrong_month"
+}
+
+test "twelve months charge each funder its contribution" {
+  with_server(() => {
+    set_up_diocese()
+    for month in 1..=12 { expect_billed(in_2027(month), 2_500) }
+    expect entries_of(ashby)
+      == List.filled_by(12, i => charge(if i < 8 { 1_666.67 } else { 1_666.66 }, in_2027(i + 1)))
+    expect entries_of(colby)
+      == List.filled_by(12, i => charge(if i < 8 { 833.33 } else { 833.34 }, in_2027(i + 1)))
+    expect balances() == [20_000, 0, 0, 10_000]
+  })
+}
+
+test "odd cents go by the calendar, whichever month is billed first" {
+  with_server(() => {
+    set_up_diocese(from_ashby: 100.07, from_colby: 100)
+    for month in ["2027-11", "2027-12", "2028-01"] { _ = bill(month) }
+    expect entries_of(ashby)
+      == [charge(8.34, "2027-11"), charge(8.33, "2027-12"), charge(8.34, "2028-01")]
+    expect entries_of(colby)
+      == [charge(8.33, "2027-11"), charge(8.34, "2027-12"), charge(8.34, "2028-01")]
+  })
+}
+
+test "odd cents are dealt afresh for each post, and a month's charges are in order of post" {
+  with_server(() => {
+    set_up_diocese(from_ashby: 0.01, from_colby: 0.01)
+    _ = new_post(TestPost { parish: none, holder: none, shares: [(colby, 12), (ashby, 0.01)] })
+    _ = new_post(TestPost { parish: east })
+    expect office().patch("/posts/1", `{"holder":"Bo Park"}`).status() == 200
+    expect_billed("2027-01", 1.02)
+    expect entries_of(ashby) == [charge(0.01, "2027-01"), charge(0.01, "2027-01", post: 2)]
+    expect entries_of(colby) == [charge(1, "2027-01", post: 2)]
+  })
+}
+
+test "only the next month can be billed, and by just one of two clerks" {
+  set_time_limit(120s)
+  with_server(() => {
+    set_up_diocese()
+    expect_billed("2027-01", 2_500)
+    for month in ["2027-01", "2027-03", "2026-12", "2028-02"] { expect is_wrong_month(bill(month)) }
+    for month in [
+      "2027-13", "2027-2", "1999-12", "3000-01", "2027-00", "2027-02-01", " 2027-02", "",
+    ] {
+      expect bill(month).status() == 400
+    }
+
+    for body in [`{}`, `{"month":202702}`, `{"month":{"year":2027,"month":2}}`] {
+      expect office().post("/billings", body).status() == 400
+    }
+
+    clerks = ["ann", "bo"].map(name => {
+      signed_in(name, office().post("/accounts", `{"name":"Clerk","role":"office"}`).int_at("id"))
+    })
+
+    replies = simulate(only: [], () => {
+      tasks.map_index(2, i => clerks[i].post("/billings", month_body("2027-02")))
+    })
+
+    expect replies.count(reply => reply.status() == 201) == 1 and replies.count(is_wrong_month) == 1
+    expect office().get("/billings").json_at("items")
+      == `[{"month":"2027-01","total":2500.00},{"month":"2027-02","total":2500.00}]`
+    expect balances() == [3_333.34, 0, 0, 1_666.66]
+  })
+}
+
+test "of two first months that are billed at once, just one counts" {
+  set_time_limit(120s)
+  with_server(() => {
+    months = ["2000-01", "2999-12"]
+    replies = simulate(only: [], () => tasks.map_index(2, i => bill(months[i])))
+    expect replies.count(reply => reply.status() == 201) == 1 and replies.count(is_wrong_month) == 1
+    expect office().get("/billings").int_at("items.size") == 1
+  })
+}
+
+test "any month from 2000-01 to 2999-12 can be the first, and its billing can be repeated under a key" {
+  month = each("2000-01", "2999-12")
+  with_server(() => {
+    clerk = office().with_header("idempotency-key", "k")
+    first = clerk.post("/billings", month_body(month))
+    expect first.status() == 201 and clerk.post("/billings", month_body(month)).body == first.body
+    expect office().get("/billings").json_at("items") == "[{first.body}]"
+  })
+}
+
+test "a midyear division carries the arrears along, and first shows in the next month" {
+  with_server(() => {
+    set_up_diocese()
+    treasurer = new_treasurer("tess", ashby)
+    for month in 1..=6 { expect_billed(in_2027(month), 2_500) }
+    _ = pay(ashby, 9_000.02)
+    id = divide_ashby()
+    expect transfers_of(id) == [(ashby, east, 666.67), (ashby, west, 333.33)]
+    expect enact_scheme(id).status() == 200
+    for month in 7..=12 { expect_billed(in_2027(month), 2_500) }
+
+    expect entries_of(east)[1] == charge(1_111.11, "2027-07")
+    expect entries_of(west)[1] == charge(555.56, "2027-07")
+    expect entries_of(colby)[6] == charge(833.33, "2027-07")
+    expect balances() == [7_333.33, 3_666.65, 10_000]
+
+    statement = treasurer.get("/statement")
+    expect statement.json_at("balance") == "0.00"
+    expect entries_in(statement)[..6] == List.filled_by(6, i => charge(1_666.67, in_2027(i + 1)))
+    expect entries_in(statement)[6..] == [
+      `{"kind":"payment","amount":-9000.02,"reference":"Cheque 1"}`,
+      `{"kind":"transfer","amount":-1000.00,"scheme_id":1}`,
+    ]
+    expect pay(ashby, 1).text_at("code") == "parish_dissolved"
+  })
+}
+
+test "a charge keeps its title and outlives its post, and a treasurer can only read it" {
+  with_server(() => {
+    set_up_diocese()
+    expect_billed("2027-01", 2_500)
+    expect office().patch("/posts/1", `{"title":"Rector","holder":null}`).status() == 200
+    expect_billed("2027-02", 2_500)
+    expect office().delete("/posts/1").status() == 204
+    expect_billed("2027-03", 0)
+
+    treasurer = new_treasurer("tess", colby)
+    statement = treasurer.get("/statement")
+    expect entries_in(statement) == [charge(833.33, "2027-01"), charge(833.33, "2027-02", "Rector")]
+    expect statement.json_at("balance") == "1666.66"
+
+    expect treasurer.post("/billings", month_body("2027-04")).status() == 403
+    payment = `{"amount":1,"reference":"Cash"}`
+    expect treasurer.post("/parishes/{colby}/payments", payment).status() == 403
+    for path in ["/billings", "/balances", "/parishes/{ashby}/statement"] {
+      expect treasurer.get(path).status() == 403
+    }
+  })
+}
