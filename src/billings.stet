@@ -6,9 +6,9 @@ import server/db { Page, Tx }
 import server/http { Created }
 import server/verbs { Verbs }
 import ./access { Credential, Office, ParishId }
-import ./charges
+import ./charges { Charge }
 import ./fields { Month, Paging }
-import ./funding { Money }
+import ./funding { Funding, Money }
 import ./ledger { Entry }
 import ./posts { PostRow }
 
@@ -30,25 +30,33 @@ fn add_billing(office: Office, edit tx: Tx, new: NewBilling) -> Created<Billing>
     fail error.conflict("that isn't the next month to be billed", "wrong_month")
   }
 
-  entries = entries_for(office, edit tx, new.month)
-  billing = Billing { month: new.month, total: entries.sum(each => each.1.amount) }
+  rows = tx.all<PostRow>("select * from {access.posts(office)} order by id")
+  due = charges_for(rows, posts.read_fundings(office, edit tx, rows), new.month)
+  billing = Billing { month: new.month, total: due.sum(each => each.charge.amount) }
   tx.insert(access.billings(office), billing)
-  ledger.record(office, edit tx, entries)
+
+  // Each entry has a copy of its post's title, so all of them at once might not fit in memory.
+  for batch in due.chunks(10_000) {
+    ledger.record(office, edit tx, batch.map(each => each.entry(new.month)))
+  }
+
   Created(billing)
 }
 
-// Returns the month's charges, in order of post.
-fn entries_for(office: Office, edit tx: Tx, month: Month) -> List<(ParishId, Entry)> {
-  rows = tx.all<PostRow>("select * from {access.posts(office)} order by id")
-  fundings = posts.read_fundings(office, edit tx, rows)
-  var entries = List<(ParishId, Entry)>()
+data Due { post: read PostRow, charge: Charge }
+
+fn Due.entry(self, month: Month) -> (ParishId, Entry) {
+  (@charge.parish_id, Entry.charge(@charge.amount, month, @post.id, @post.title))
+}
+
+// Returns the month's charges, in the order of the posts.
+fn charges_for(rows: [PostRow], fundings: [Funding], month: Month) -> List<Due> {
+  var due = List<Due>()
   for i, post in rows {
-    for charge in charges.for_month(fundings[i], month.month) {
-      entries.push((charge.parish_id, Entry.charge(charge.amount, month, post.id, post.title)))
-    }
+    for charge in charges.for_month(fundings[i], month.month) { due.push(Due { post, charge }) }
   }
 
-  entries
+  due
 }
 
 fn list_billings(office: Office, paging: Paging) -> Page<Billing> {

@@ -1,5 +1,5 @@
 #!/usr/bin/env python3
-"""Runs the built program on a diocese larger than any real one, and reorganizes all of it."""
+"""Runs the built program on a diocese larger than any real one, and reorganizes and bills all of it."""
 import http.client
 import json
 import os
@@ -31,7 +31,7 @@ def add(path, **fields):
 
 def add_post(parish, funders, house=None):
     shares = [{"parish_id": funder, "amount": 5003} for funder in funders]
-    return add("/posts", title="Vicar", holder="Ann Lee", parish_id=parish, house_id=house,
+    return add("/posts", title="⛪" * 200, holder="Ann Lee", parish_id=parish, house_id=house,
                stipend=5003 * len(shares), contributions=shares)
 
 
@@ -54,6 +54,15 @@ def enact(predecessors, successors):
         assert sum(each["amount"] for each in post["contributions"]) == post["stipend"]
         assert len(funders) == len(post["contributions"])
         assert funders.isdisjoint(predecessors) and post["parish_id"] not in predecessors
+
+
+def bill(month):
+    call("POST", "/billings", {"month": month})
+
+
+def check_balances(paid):
+    billed = sum(each["total"] for each in every("/billings"))
+    assert sum(each["balance"] for each in every("/balances")) == billed - paid
 
 
 def wait_for_server():
@@ -83,7 +92,13 @@ def reorganize():
     successors[0]["posts"].append(add_post(old[0], old))
 
     # Every parish is divided in two, and then all of their successors are united.
+    bill("2027-01")
+    for parish in old[::10]:
+        call("POST", f"/parishes/{parish}/payments", {"amount": 9000, "reference": "Cheque"})
+    paid = 9000 * len(old[::10])
     enact(old, successors)
+    check_balances(paid)
+    bill("2027-02")
     whole = add("/parishes", name="Whole")
     churches = [church["id"] for church in every("/churches")]
     enact(new, [{"parish_id": whole, "churches": churches}])
@@ -96,6 +111,14 @@ def reorganize():
     successors[0]["houses"] = [house["id"] for house in every("/houses")]
     successors[0]["posts"] = [post["id"] for post in every("/posts")]
     enact([whole], successors)
+    assert call("GET", f"/parishes/{whole}/statement")["balance"] == 0
+
+    # This month has more charges than are recorded in one batch.
+    bill("2027-03")
+    check_balances(paid)
+    transfer, *charges = every(f"/parishes/{parts[-1]}/statement")
+    assert transfer["kind"] == "transfer"
+    assert [each["post_id"] for each in charges] == successors[0]["posts"]
 
 
 server = subprocess.Popen([os.environ["PROGRAM"]], env={**os.environ, "ADMIN_TOKEN": TOKEN})
