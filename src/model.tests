@@ -1,13 +1,13 @@
-// Runs generated schemes on the server, and on a plain model that shares no code with it. The model
-// numbers things from 0, and the server from 1.
+// Runs generated schemes, billings and payments on the server, and on a plain model that shares no
+// code with it. The model numbers things from 0, and the server from 1.
 import json
 import random
 import server/scenarios { Reply, TestClient }
 import ./funding { Money }
 import ./plan { ObstacleKind }
 import ./scenes {
-  TestPost, TestSuccessor, enact_with, new_church, new_house, new_parish, new_post, new_scheme,
-  new_treasurer, office, with_server,
+  TestPost, TestSuccessor, balances, bill, enact_with, entries_in, money_at, pay, transfers_of,
+  new_church, new_house, new_parish, new_post, new_scheme, new_treasurer, office, with_server,
 }
 
 with scenarios
@@ -25,7 +25,12 @@ data Model {
   churches: List<ModelChurch> = [],
   houses: List<Int> = [],
   posts: List<ModelPost> = [],
+  month: Int,  // the next to bill, counting from 2027-01
+  entries: List<List<ModelEntry>> = List.filled(parish_count, []),  // by parish
 }
+
+// `details` is the JSON of the fields that go with its kind.
+data ModelEntry { kind: Text, cents: Int, details: Text }
 
 // The Maps have the successor of each thing that the scheme assigns.
 data ModelScheme {
@@ -44,7 +49,11 @@ data ModelPlan {
   churches: List<Int?> = [],
   houses: List<Int?> = [],
   posts: List<ModelPost> = [],
+  transfers: List<(Int, Int, Int)> = [],  // from, to and cents
 }
+
+// The office bills some months and records some payments, and then tries a scheme.
+data Turn { months: Int = 0, payments: List<(Int, Int)> = [], scheme: ModelScheme }
 
 // ## The model
 
@@ -65,6 +74,40 @@ fn divide(cents: Int, weights: [Int]) -> List<Int> {
   }
 
   parts
+}
+
+fn Model.balance(self, parish: Int) -> Int { @entries[parish].sum(entry => entry.cents) }
+
+fn Model.add_entry(edit self, parish: Int, kind: Str, cents: Int, details: Str) {
+  if cents != 0 { @entries[parish].push(ModelEntry { kind, cents, details }) }
+}
+
+fn month_text(month: Int) -> Text { "{2027 + month / 12}-{(month % 12 + 1).zero_pad(2)}" }
+
+// Deals out each post's whole year a cent at a time, and charges this month's part.
+fn Model.bill(edit self) {
+  for i, post in copy @posts {
+    var next = 0
+    for parish, cents in post.cents {
+      var year = List.filled(12, cents / 12)
+      while year.sum() < cents {
+        year[next] += 1
+        next = if next == 11 { 0 } else { next + 1 }
+      }
+
+      details = "\"month\":\"{month_text(@month)}\",\"post_id\":{i + 1},\"title\":\"Vicar\""
+      @add_entry(parish, "charge", year[@month % 12], details)
+    }
+  }
+
+  @month += 1
+}
+
+fn Model.bill_and_pay(edit self, turn: Turn) {
+  for _ in 0..turn.months { @bill() }
+  for (parish, cents) in turn.payments {
+    @add_entry(parish, "payment", -cents, `"reference":"Cheque 1"`)
+  }
 }
 
 fn ModelScheme.covers(self, parish: Int?) -> Bool { parish is some(id) and @predecessors.has(id) }
@@ -152,10 +195,24 @@ fn Model.plan(self, scheme: ModelScheme) -> ModelPlan {
     plan.posts.push(moved)
   }
 
+  for parish in dissolved.sorted() {
+    balance = @balance(parish)
+    if balance == 0 { continue }
+    if weights[parish].sum() > 0 {
+      for to, part in divide(balance.abs(), weights[parish]) {
+        if part > 0 { plan.transfers.push((parish, to, part * balance.sign())) }
+      }
+    } else if plan.sole_heirs.get(parish) is some(heir) {
+      plan.transfers.push((parish, heir, balance))
+    } else {
+      _ = plan.obstacles.push_unique(("parish_without_weight", parish))
+    }
+  }
+
   plan
 }
 
-fn Model.enact(edit self, plan: ModelPlan) {
+fn Model.enact(edit self, plan: ModelPlan, scheme_id: Int = 0) {
   @active.retain(parish => not plan.dissolved.has(parish))
   for i, to in plan.churches {
     @churches[i].parish = to else panic("the plan has no obstacles")
@@ -163,14 +220,19 @@ fn Model.enact(edit self, plan: ModelPlan) {
 
   for i, to in plan.houses { @houses[i] = to else panic("the plan has no obstacles") }
   @posts = plan.posts
+  for parish in 0..parish_count {
+    gained = plan.transfers.sum(((_, to, cents)) => if to == parish { cents } else { 0 })
+    net = if plan.dissolved.has(parish) { -@balance(parish) } else { gained }
+    @add_entry(parish, "transfer", net, "\"scheme_id\":{scheme_id}")
+  }
 }
 
 // ## Generating
 
 fn pick(edit rng: random.Rng, choices: [Int]) -> Int { choices[rng.below(choices.size)] }
 
-fn any_diocese(edit rng: random.Rng) -> Model {
-  var model = Model { active: List.filled_by(parish_count, parish => parish) }
+fn any_diocese(edit rng: random.Rng, month: Int) -> Model {
+  var model = Model { active: List.filled_by(parish_count, parish => parish), month }
   for _ in 0..12 {
     model.churches.push(ModelChurch { parish: rng.below(parish_count), weight: rng.below(5) })
   }
@@ -227,34 +289,59 @@ fn add_stray_name(edit rng: random.Rng, edit scheme: ModelScheme, model: Model) 
   }
 }
 
-// A diocese, and schemes to try on it in turn.
-fn any_run(seed: Int) -> (Model, List<ModelScheme>) {
+// Some of these leave a credit, and some settle what was owed before the turn.
+fn any_payments(edit rng: random.Rng, model: Model) -> List<(Int, Int)> {
+  var payments = List<(Int, Int)>()
+  for parish in model.active {
+    cents = pick(edit rng, [0, 0, 0, 0, 1, -7, 2_000_003, model.balance(parish)])
+    if cents != 0 { payments.push((parish, cents)) }
+  }
+
+  payments
+}
+
+// A diocese, and turns to take in it, which bill twelve months in all.
+fn any_run(seed: Int) -> (Model, List<Turn>) {
   var rng = random.new(seed), strays = random.new(seed + seed_count)
-  first = any_diocese(edit rng)
-  var model = copy first, schemes = List<ModelScheme>()
+  var payers = random.new(seed + 2 * seed_count)
+  first = any_diocese(edit rng, month: seed % 12)
+  var model = copy first, turns = List<Turn>()
   for round in 0..6 {
     scheme = any_scheme(edit rng, model)
+    var turn = Turn { months: 2, payments: any_payments(edit payers, model), scheme }
+    model.bill_and_pay(turn)
     plan = model.plan(scheme)
     if round % 3 == 2 {
       var stray = copy scheme
       add_stray_name(edit strays, edit stray, model)
-      if not model.plan(stray).obstacles.is_empty() { schemes.push(stray) }
+      if not model.plan(stray).obstacles.is_empty() {
+        turns.push(Turn { ..turn, scheme: stray })
+        turn = Turn { scheme }
+      }
     }
 
-    schemes.push(scheme)
+    turns.push(turn)
     if plan.obstacles.is_empty() { model.enact(plan) }
   }
 
-  (first, schemes)
+  // The schemes above seldom strand a balance without a share, so this one sets out to.
+  for parish in model.active {
+    if model.balance(parish) != 0 and model.posts.all(post => post.cents[parish] == 0) {
+      turns.push(Turn { scheme: ModelScheme { predecessors: [parish], successors: [] } })
+    }
+  }
+
+  (first, turns)
 }
 
 test "the generated schemes meet every kind of obstacle, and many meet none" {
   var kinds = Set<Text>(), enacted = 0
   for seed in 0..seed_count {
-    (first, schemes) = any_run(seed)
+    (first, turns) = any_run(seed)
     var model = first
-    for scheme in schemes {
-      plan = model.plan(scheme)
+    for turn in turns {
+      model.bill_and_pay(turn)
+      plan = model.plan(turn.scheme)
       kinds.extend(plan.obstacles.map(obstacle => copy obstacle.0))
       if plan.obstacles.is_empty() {
         model.enact(plan)
@@ -269,10 +356,11 @@ test "the generated schemes meet every kind of obstacle, and many meet none" {
 test "the generated schemes pass on shares of parishes with no churches, and with no weight" {
   var churchless = 0, weightless = 0
   for seed in 0..seed_count {
-    (first, schemes) = any_run(seed)
+    (first, turns) = any_run(seed)
     var model = first
-    for scheme in schemes {
-      plan = model.plan(scheme)
+    for turn in turns {
+      model.bill_and_pay(turn)
+      plan = model.plan(turn.scheme)
       if not plan.obstacles.is_empty() { continue }
       for parish in plan.dissolved {
         if model.posts.all(post => post.cents[parish] == 0) { continue }
@@ -289,6 +377,28 @@ test "the generated schemes pass on shares of parishes with no churches, and wit
   }
 
   expect churchless >= 5 and weightless >= 5
+}
+
+test "the generated schemes pass on debts and credits, and some are stopped by a balance alone" {
+  var debts = 0, credits = 0, stopped = 0
+  for seed in 0..seed_count {
+    (first, turns) = any_run(seed)
+    var model = first
+    for turn in turns {
+      model.bill_and_pay(turn)
+      plan = model.plan(turn.scheme)
+      stopped += plan.obstacles.count(((kind, parish)) => {
+        kind == "parish_without_weight" and model.posts.all(post => post.cents[parish] == 0)
+      })
+
+      if not plan.obstacles.is_empty() { continue }
+      debts += plan.transfers.count(each => each.2 > 0)
+      credits += plan.transfers.count(each => each.2 < 0)
+      model.enact(plan)
+    }
+  }
+
+  expect debts >= 20 and credits >= 20 and stopped >= 5
 }
 
 // ## The server
@@ -390,6 +500,9 @@ fn expect_plan_is(shown: Reply, model: Model, scheme: ModelScheme, plan: ModelPl
   }
 
   expect shown.int_at("posts.size") == at
+  expect shown.json_at("transfers") == json_list(plan.transfers.map(((from, to, cents)) => {
+    "\{\"from\":{from + 1},\"to\":{to + 1},\"amount\":{Money.units(cents)}}"
+  }))
 }
 
 fn expect_server_is(model: Model) {
@@ -408,6 +521,8 @@ fn expect_server_is(model: Model) {
     expect_post_at(posts, "items.{i}", post)
     expect posts.json_at("items.{i}.flags") == post.flags_json()
   }
+
+  expect balances() == model.active.map(parish => Money.units(model.balance(parish)))
 }
 
 fn expect_treasurer_sees(treasurer: TestClient, parish: Int, model: Model) {
@@ -423,16 +538,34 @@ fn expect_treasurer_sees(treasurer: TestClient, parish: Int, model: Model) {
   statement = treasurer.get("/obligations")
   expect statement.json_at("items") == json_list(owed)
   expect statement.json_at("total") == "{Money.units(model.posts.sum(post => post.cents[parish]))}"
+
+  own = treasurer.get("/statement")
+  expect money_at(own, "balance") == Money.units(model.balance(parish))
+  expect entries_in(own) == model.entries[parish].map(entry => {
+    "\{\"kind\":\"{entry.kind}\",\"amount\":{Money.units(entry.cents)},{entry.details}}"
+  })
 }
 
 test "each of a run of schemes shows the plan that the model says, and then does just that" {
   set_time_limit(5m)
-  (first, schemes) = any_run(each(0..seed_count))
+  (first, turns) = any_run(each(0..seed_count))
   with_server(() => {
     var model = copy first
     set_up(model)
     treasurers = model.active.map(parish => new_treasurer("treasurer{parish}", parish + 1))
-    for scheme in schemes {
+    var billed: Money = 0, paid: Money = 0
+    for turn in turns {
+      for i in 0..turn.months {
+        billed += money_at(bill(month_text(model.month + i)), "total")
+      }
+
+      for (parish, cents) in turn.payments {
+        expect pay(parish + 1, Money.units(cents)).status() == 201
+        paid += Money.units(cents)
+      }
+
+      model.bill_and_pay(turn)
+      scheme = turn.scheme
       (id, plan) = (submit(scheme), model.plan(scheme))
       shown = office().get("/schemes/{id}/plan")
       expect_plan_is(shown, model, scheme, plan)
@@ -441,14 +574,17 @@ test "each of a run of schemes shows the plan that the model says, and then does
       if plan.obstacles.is_empty() {
         expect enacted.status() == 200 and enacted.body == shown.body
         expect office().get("/schemes/{id}/plan").body == shown.body
-        model.enact(plan)
+        model.enact(plan, scheme_id: id)
       } else {
         expect enacted.status() == 409 and enacted.text_at("code") == "scheme_blocked"
       }
 
       expect_server_is(model)
+      expect balances().sum() == billed - paid
     }
 
+    // Whatever the schemes did, twelve months have charged the stipends exactly.
+    expect billed.units == first.posts.sum(post => post.cents.sum())
     for parish, treasurer in treasurers { expect_treasurer_sees(treasurer, parish, model) }
   })
 }
