@@ -61,8 +61,7 @@ pub fn record(office: Office, edit tx: Tx, take entries: List<(ParishId, Entry)>
 
 pub data Balance is Json, Row { parish_id: ParishId, name: Text, balance: Money }
 
-// The balance of each active parish.
-pub fn balances(office: Office) -> sql.Rows<Balance> {
+pub fn active_balances(office: Office) -> sql.Rows<Balance> {
   """
     select id as parish_id, name,
       (select coalesce(sum(amount), 0) from {access.entries(office)} where parish_id = parish.id)
@@ -72,6 +71,6 @@ pub fn balances(office: Office) -> sql.Rows<Balance> {
 }
 
 pub fn balances_of(office: Office, edit tx: Tx, ids: [ParishId]) -> Map<ParishId, Money> {
-  rows = tx.all<Balance>("select * from {balances(office)} where parish_id = any({ids})")
+  rows = tx.all<Balance>("select * from {active_balances(office)} where parish_id = any({ids})")
   Map.of(rows, each => (each.parish_id, each.balance))
 }

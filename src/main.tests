@@ -1,9 +1,10 @@
 // What happens when requests overlap, or something fails partway.
 import tasks
-import server/scenarios { Reply, TestClient, set_peer, wait }
+import server/scenarios { TestClient, set_peer, wait }
 import ./scenes {
-  TestPost, TestSuccessor, approval_body, enact_scheme, enact_with, fingerprint_of, new_church,
-  new_house, new_parish, new_post, new_scheme, office, scheme_body, with_server,
+  TestPost, TestSuccessor, approval_body, balances, enact_scheme, enact_with, fingerprint_of,
+  new_church, new_house, new_parish, new_post, new_scheme, office, outcome, pay, scheme_body,
+  with_server,
 }
 
 with scenarios
@@ -26,13 +27,6 @@ fn draft_division() -> Int {
 }
 
 fn funders() -> Text { office().get("/posts/1").json_at("contributions") }
-
-// Returns "ok", or the code that it was refused with.
-fn outcome(reply: Reply) -> Text {
-  if reply.status() is 200 | 201 { return "ok" }
-  expect reply.status() == 409
-  reply.text_at("code")
-}
 
 const undivided: Str = `[{"parish_id":1,"amount":100.00}]`
 const divided: Str = `[{"parish_id":2,"amount":50.00},{"parish_id":3,"amount":50.00}]`
@@ -166,6 +160,7 @@ test "whatever fails, a scheme takes effect whole or not at all, and a retry fin
   set_time_limit(5m)
   with_server(() => {
     set_up_parishes()
+    _ = pay(1, 10)
     (path, clerk) =
       ("/schemes/{draft_division()}/enact", office().with_header("idempotency-key", "k"))
     body = approval_body(fingerprint_of(1))
@@ -180,8 +175,9 @@ test "whatever fails, a scheme takes effect whole or not at all, and a retry fin
     expect office().get("/houses").int_at("items.0.parish_id") == if is_enacted { 2 } else { 1 }
     expect office().get("/parishes/1").json_at("dissolved_by")
       == if is_enacted { "1" } else { "null" }
+    expect balances() == if is_enacted { [-5, -5] } else { [-10, 0, 0] }
 
     expect clerk.post(path, body).status() == 200
-    expect funders() == divided
+    expect funders() == divided and balances() == [-5, -5]
   })
 }

@@ -110,6 +110,13 @@ pub fn enact_with(id: Int, fingerprint: Str) -> Reply {
 // Reads the scheme's plan, and approves it.
 pub fn enact_scheme(id: Int) -> Reply { enact_with(id, fingerprint_of(id)) }
 
+// Returns "ok", or the code that it was refused with.
+pub fn outcome(reply: Reply) -> Text {
+  if reply.status() is 200 | 201 { return "ok" }
+  expect reply.status() == 409
+  reply.text_at("code")
+}
+
 pub fn month_body(month: Str) -> Text { json.object().put("month", month).finish() }
 
 pub fn bill(month: Str) -> Reply { office().post("/billings", month_body(month)) }

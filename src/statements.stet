@@ -43,5 +43,5 @@ fn statement(edit tx: Tx, parish: Parish, rows: sql.Rows<Entries>, paging: Pagin
 }
 
 fn list_balances(office: Office, edit tx: Tx, paging: Paging) -> Page<ledger.Balance> {
-  tx.page<ledger.Balance>(ledger.balances(office), "parish_id", paging.page())
+  tx.page<ledger.Balance>(ledger.active_balances(office), "parish_id", paging.page())
 }
