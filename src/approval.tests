@@ -1,8 +1,9 @@
 import sql
 import server/scenarios { Reply, kill, start }
 import ./scenes {
-  TestPost, TestSuccessor, approval_body, enact_with, fingerprint_of, new_church, new_house,
-  new_parish, new_post, new_scheme, office, scheme_body, signed_in, with_rows, with_server,
+  TestPost, TestSuccessor, approval_body, balances, entries_of, with_old_rows, enact_with,
+  fingerprint_of, new_church, new_house, new_parish, new_post, new_scheme, office, scheme_body,
+  signed_in, with_rows, with_server,
 }
 
 with scenarios
@@ -173,5 +174,28 @@ test "a plan that was saved before there were fingerprints is shown, with one th
     hash = "14e540dd83960896336895ac6cb16cd7628276bc127dd2bd4b4a7f9e0db28a15"
     expect office().get("/schemes/1/plan").body
       == "\{\"fingerprint\":\"{hash}\",{saved[1..saved.size - 1]},\"transfers\":[]}"
+  })
+}
+
+// The plan and its fingerprint are those that the last build without balances gave.
+test "a division that was enacted before there were balances keeps its fingerprint, and leaves none" {
+  approved = "f59520ab651203e97fde523ebdddb051b4d0e206dc3e58ebc1da11a377e60093"
+  saved = `{"obstacles":[],"dissolved":[1],"churches":[{"id":1,"from":1,"to":2},{"id":2,"from":1,"to":3}],"houses":[],"posts":[{"id":1,"stipend":30000.00,"before":{"parish_id":1,"house_id":null,"contributions":[{"parish_id":1,"amount":20000.00},{"parish_id":4,"amount":10000.00}]},"after":{"parish_id":2,"house_id":null,"contributions":[{"parish_id":2,"amount":13333.33},{"parish_id":3,"amount":6666.67},{"parish_id":4,"amount":10000.00}]},"flags":["no_house"]}]}`
+  draft = scheme_body([ashby], [to_east, to_west]).replace(`"title":"A pastoral scheme",`, "")
+  inserts: List<Sql> = [
+    """
+      insert into scheme (title, draft, enacted_at, plan)
+      values ('Division', {draft}::text::jsonb, now(), {saved}::text::jsonb)
+      """,
+    """
+      insert into parish (name, dissolved_by)
+      values ('Ashby', 1), ('East', null), ('West', null), ('Colby', null)
+      """,
+  ]
+
+  with_old_rows(migrations: 14, inserts, () => {
+    plan = office().get("/schemes/{scheme}/plan")
+    expect plan.text_at("fingerprint") == approved and plan.json_at("transfers") == "[]"
+    expect balances() == [0, 0, 0] and entries_of(ashby) == []
   })
 }

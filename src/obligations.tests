@@ -1,8 +1,8 @@
 import server/scenarios { Reply, anonymous }
 import server/two_worlds
 import ./scenes {
-  TestPost, TestSuccessor, enact_scheme, new_church, new_house, new_parish, new_post, new_scheme,
-  new_treasurer, office, scheme_body, with_server,
+  TestPost, TestSuccessor, bill, month_body, pay, enact_scheme, new_church, new_house, new_parish,
+  new_post, new_scheme, new_treasurer, office, scheme_body, with_server,
 }
 
 with scenarios
@@ -49,13 +49,14 @@ fn change_what_is_hidden() -> Reply {
   expect office().patch("/posts/2", left_to_ashby.body()).status() == 200
   _ = new_post(TestPost { parish: 1, shares: [(2, 50)] })
 
-  // The other two funders unite.
+  // The other two funders unite, and one passes a credit to the other.
+  expect pay(2, 55).status() == 201
   united = TestSuccessor { parish_id: 3, churches: [new_church(2, weight: 1)] }
   enact_scheme(new_scheme([2], [united]))
 }
 
 // A treasurer and a stranger try every route, in a diocese with those changes and in one without.
-test "no reply to a treasurer depends on a post's other funders, its stipend or its holder" {
+test "no reply to a treasurer depends on a post's other funders, its stipend or its holder, or on others' entries" {
   set_time_limit(5m)
   two_worlds.run(with_server, worlds => {
     for name in ["Ashby", "Barton", "Carlton"] { _ = new_parish(name) }
@@ -67,10 +68,17 @@ test "no reply to a treasurer depends on a post's other funders, its stipend or 
     expect worlds.secretly(owner: office(), outsiders, change_what_is_hidden).status() == 200
     worlds.also_get(["/obligations?limit=1", "/obligations?limit=2", second_page])
 
+    // Ashby has the lowest id, so its odd cents don't depend on the others.
+    expect bill("2027-01").status() == 201 and pay(1, 5).status() == 201
+    next_entries = "/statement?after={treasurer.get("/statement?limit=1").text_at("next")}"
+    worlds.also_get(["/statement?limit=1", "/statement?limit=2", next_entries])
+
     // The office would get other answers to these in each diocese.
     for outsider in outsiders {
       _ = outsider.delete("/posts/2")
       _ = outsider.put("/schemes/1", scheme_body([1], []))
+      _ = outsider.post("/parishes/2/payments", `{"amount":1,"reference":"Cash"}`)
+      _ = outsider.post("/billings", month_body("2027-02"))
     }
   })
 }

@@ -14,9 +14,14 @@ const admin_token: Str = "the-admin-token-for-tests"
 pub fn with_server(scene: fn()) { with_rows([], scene) }
 
 pub fn with_rows(inserts: [Sql], scene: fn()) {
+  with_old_rows(database.Migrations.steps.size, inserts, scene)
+}
+
+// The rows are added after that many migrations, and the server runs the rest as it starts.
+pub fn with_old_rows(migrations: Int, inserts: [Sql], scene: fn()) {
   test_db.run(
     main.main,
-    database.Migrations.steps,
+    database.Migrations.steps[..migrations],
     settings: ["ADMIN_TOKEN={admin_token}"],
     inserts: inserts,
     scene,
