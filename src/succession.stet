@@ -243,5 +243,29 @@ pub fn Succession.transfers(self, balances: Map<ParishId, Money>) -> List<Transf
 
 // Returns the parishes that have a balance, and no division to pass it on by.
 pub fn Succession.keeping_a_balance(self, balances: Map<ParishId, Money>) -> Set<ParishId> {
+  claim every parish: ParishId {
+    if @terms.dissolves(parish) {
+      result.has(parish)
+        == (rules.balance_of(balances, parish) != 0
+          and rules.keeps_its_shares(@terms.draft, @churches, parish))
+    }
+  } by {
+    has_division_unless_it_keeps_its_shares(self, parish)
+  }
+
   Set.of(balances.keys().filter(parish => balances[parish] != 0 and not @divisions.has(parish)))
+}
+
+proof fn has_division_unless_it_keeps_its_shares(succession: Succession, parish: ParishId) {
+  spec draft = succession.terms.draft
+  claim if rules.dissolves(draft, parish) {
+    succession.divisions.has(parish) != rules.keeps_its_shares(draft, succession.churches, parish)
+  }
+
+  // A dissolved parish inherits nothing, so look at the portion of its share that it's left with.
+  if rules.dissolves(draft, parish) {
+    prove funding.portion_in(succession.divisions, parish, parish)
+      == rules.portion(draft, succession.churches, parish, parish)
+    prove rules.weight_taken(draft, rules.churches_of(succession.churches, parish), parish) == 0
+  }
 }
