@@ -25,6 +25,12 @@ pub spec fn Portion.rounded_up(self, cents: Int) -> Int {
   if @whole <= 0 { 0 } else { (cents * @part + @whole - 1) / @whole }
 }
 
+// Whether `part` is less than a cent away from this portion of `cents`, which may be negative.
+pub spec fn Portion.is_near(self, part: Int, cents: Int) -> Bool {
+  opaque
+  -@whole < part * @whole - cents * @part < @whole
+}
+
 pub spec fn weight_of(heirs: [Heir], parish: ParishId) -> Int {
   heirs.sum(heir => if heir.parish_id == parish { heir.weight } else { 0 })
 }
@@ -70,10 +76,25 @@ pub fn Division.split(self, amount: Amount) -> List<Contribution> {
 
 // Divides a balance as `split` does a share, and a credit as it would the same debt.
 pub fn Division.pass_on(self, from: ParishId, balance: Money) -> List<Transfer> {
+  claim result.sum(each => each.amount.units) == balance.units
+  claim every each in result {
+    each.from == from and each.amount != 0 and @heirs.any(heir => heir.parish_id == each.to)
+  }
+
+  claim every to: ParishId {
+    @portion(to).is_near(transfer.taken_by(result, to), balance.units)
+  }
+
   parts = @parts_of(balance)
-  List
-    .filled_by(parts.size, i => Transfer { from, to: @heirs[i].parish_id, amount: parts[i] })
-    .filter(each => each.amount != 0)
+  transfers =
+    List.filled_by(parts.size, i => Transfer { from, to: @heirs[i].parish_id, amount: parts[i] })
+  prove every to: ParishId {
+    @portion(to).is_near(transfer.taken_by(transfers, to), balance.units)
+  } by {
+    transfers_are_near(self, balance.units, transfers, to)
+  }
+
+  transfers.filter(each => each.amount != 0)
 }
 
 fn Division.parts_of(self, amount: Money) -> List<Money> {
@@ -102,5 +123,23 @@ proof fn parts_are_rounded(
   if division.heirs.find_where(heir => heir.parish_id == parish) is some(at) {
     prove weight_of(division.heirs, parish) == division.heirs[at].weight
     prove funding.paid_by(parts, parish) == parts[at].amount.units
+  }
+}
+
+proof fn transfers_are_near(division: Division, cents: Int, transfers: [Transfer], to: ParishId) {
+  spec whole = division.heirs.sum(heir => heir.weight)
+
+  require transfers.size == division.heirs.size
+  require every i, heir in division.heirs {
+    transfers[i].to == heir.parish_id
+      and -whole < transfers[i].amount.units * whole - cents * heir.weight < whole
+  }
+
+  claim division.portion(to).is_near(transfer.taken_by(transfers, to), cents)
+
+  unfold division.portion(to).is_near(transfer.taken_by(transfers, to), cents)
+  if division.heirs.find_where(heir => heir.parish_id == to) is some(at) {
+    prove weight_of(division.heirs, to) == division.heirs[at].weight
+    prove transfer.taken_by(transfers, to) == transfers[at].amount.units
   }
 }

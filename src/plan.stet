@@ -169,6 +169,21 @@ pub fn Plan.of(draft: Draft, holdings: Holdings) -> Plan {
     )
   }
 
+  // A dissolved parish's balance passes on in full, and as its shares do. No other parish's moves.
+  claim every from: ParishId {
+    rules.gives_its_balance(draft, holdings.churches, holdings.balances, result.transfers, from)
+  }
+
+  claim every from: ParishId {
+    every to: ParishId {
+      rules.takes_fair_part(draft, holdings.churches, holdings.balances, result.transfers, from, to)
+    }
+  }
+
+  claim every each in result.transfers {
+    each.amount != 0 and result.dissolved.has(each.from) and result.leaves_standing(each.to)
+  }
+
   // It lists every real obstacle, and no other.
   claim every obstacle: Obstacle {
     result.obstacles.has(obstacle) == rules.is_obstacle(draft, holdings, obstacle)
@@ -208,6 +223,24 @@ pub fn Plan.of(draft: Draft, holdings: Holdings) -> Plan {
   claim every post in result.posts {
     every each in post.after.contributions {
       if result.obstacles.is_empty() { result.leaves_standing(each.parish_id) }
+    }
+  }
+
+  // Nor does any debt or credit stay with one, where it would belong to nobody.
+  claim every parish in result.dissolved {
+    if result.obstacles.is_empty() {
+      rules.balance_of(holdings.balances, parish) + transfer.taken_by(result.transfers, parish)
+        == transfer.given_by(result.transfers, parish)
+    }
+  } by {
+    prove result.obstacles.has(Obstacle { kind: :parish_without_weight, id: parish.value })
+      == rules.is_obstacle(draft, holdings, Obstacle {
+        kind: :parish_without_weight,
+        id: parish.value,
+      })
+
+    if result.obstacles.is_empty() {
+      rules.dissolved_parish_is_left_with_nothing(draft, holdings, result.transfers, parish)
     }
   }
 

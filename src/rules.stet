@@ -8,6 +8,7 @@ import ./division { Portion }
 import ./draft { Draft, Successor }
 import ./funding { Contribution, Funding, Money }
 import ./plan { Holdings, Obstacle, Post }
+import ./transfer { Transfer }
 
 // ## Where things go
 
@@ -158,6 +159,37 @@ pub spec fn is_outsider(draft: Draft, churches: [Church], parish: ParishId) -> B
 // In cents.
 pub spec fn balance_of(balances: Map<ParishId, Money>, parish: ParishId) -> Int {
   if balances.get(parish) is some(balance) { balance.units } else { 0 }
+}
+
+// A parish that continues keeps its balance, and so does one that has nobody to pass it to.
+pub spec fn passes_balance_on(draft: Draft, churches: [Church], parish: ParishId) -> Bool {
+  dissolves(draft, parish) and not keeps_its_shares(draft, churches, parish)
+}
+
+// If the balance of `from` passes on, the transfers move all of it. Otherwise they move none.
+pub spec fn gives_its_balance(
+  draft: Draft,
+  churches: [Church],
+  balances: Map<ParishId, Money>,
+  transfers: [Transfer],
+  from: ParishId,
+) -> Bool {
+  transfer.given_by(transfers, from)
+    == if passes_balance_on(draft, churches, from) { balance_of(balances, from) } else { 0 }
+}
+
+// `to` takes the same portion of the balance as it would of a share, to within less than a cent.
+pub spec fn takes_fair_part(
+  draft: Draft,
+  churches: [Church],
+  balances: Map<ParishId, Money>,
+  transfers: [Transfer],
+  from: ParishId,
+  to: ParishId,
+) -> Bool {
+  moved = transfer.moved(transfers, from, to)
+  if not passes_balance_on(draft, churches, from) { return moved == 0 }
+  portion(draft, churches, from, to).is_near(moved, balance_of(balances, from))
 }
 
 // ## What stops a scheme

@@ -231,10 +231,50 @@ fn Succession.carried_to(self, from: ParishId) -> ParishId? {
 // A dissolved parish's balance passes on as its shares do, and any other parish keeps its own. The
 // result is in order of `from`, and then of `to`.
 pub fn Succession.transfers(self, balances: Map<ParishId, Money>) -> List<Transfer> {
+  claim every from: ParishId {
+    rules.gives_its_balance(@terms.draft, @churches, balances, result, from)
+  } by {
+    has_division_unless_it_keeps_its_shares(self, from)
+  }
+
+  claim every from: ParishId {
+    every to: ParishId {
+      rules.takes_fair_part(@terms.draft, @churches, balances, result, from, to)
+    }
+  } by {
+    has_division_unless_it_keeps_its_shares(self, from)
+  }
+
+  claim every each in result {
+    each.amount != 0 and @terms.dissolves(each.from) and not @terms.dissolves(each.to)
+  }
+
   var transfers = List<Transfer>()
   for parish, balance in balances {
+    invariant every from: ParishId {
+      transfer.given_by(transfers, from)
+        == if not _rest.has(from) and @terms.dissolves(from) and @divisions.has(from) {
+          rules.balance_of(balances, from)
+        } else {
+          0
+        }
+    }
+
+    invariant every from: ParishId {
+      every to: ParishId {
+        if not _rest.has(from) and @terms.dissolves(from) and @divisions.has(from) {
+          funding.portion_in(@divisions, from, to)
+            .is_near(transfer.moved(transfers, from, to), rules.balance_of(balances, from))
+        } else {
+          transfer.moved(transfers, from, to) == 0
+        }
+      }
+    }
+
     if @terms.dissolves(parish) and @divisions.get(parish) is some(division) {
-      transfers += division.pass_on(parish, balance)
+      parts = division.pass_on(parish, balance)
+      proof transfer.moved_after_adding(transfers, parts, parish)
+      transfers += parts
     }
   }
 
