@@ -175,5 +175,14 @@ pub Migrations is db.Schema {
     ),
     db_rules.on_update("billing_is_final", "billing", "false"),
     db_rules.on_delete("billing_is_kept", "billing", "false"),
+    // Charges add up to the billings and transfers cancel out, so with this, the balances add up to
+    // all that was billed less all that was paid.
+    db.step(
+      "limit_entry_kinds",
+      """
+        alter table entry
+          add constraint entry_has_known_kind check (kind in ('charge', 'payment', 'transfer'))
+        """,
+    ),
   ]
 }

@@ -156,6 +156,7 @@ test "the database never changes or removes an entry" {
     expect refused_by("{add} values (1, 1, 'payment', 5, 'Cash')") == "entry_pkey"
     expect refused_by("{add} values (1, 2, 'payment', 0, 'Cash')") == "entry_amount_check"
     expect refused_by("{add} values (1, 2, 'payment', 5, null)") == "payment_has_reference"
+    expect refused_by("{add} values (1, 2, 'gift', 5, null)") == "entry_has_known_kind"
     expect refused_by("{add} values (1, 2, 'payment', 5, 'Cash')") is none
   })
 }
