@@ -1,6 +1,6 @@
 # Parish reorganization and stipends
 
-An HTTP service on Postgres for a diocese's stipend office. It unites and divides parishes, carries their clergy posts and houses along, and divides each parish's share of the stipends by its churches' agreed weights. NOTES.md has the rules, and the decisions that SPEC.md left open.
+An HTTP service on Postgres for a diocese's stipend office. It unites and divides parishes, carries their clergy posts and houses along, and divides each parish's share of the stipends by its churches' agreed weights. It bills the parishes each month, records their payments, and carries their balances through a scheme. NOTES.md has the rules, and the decisions that SPEC.md left open.
 
 ## Running it
 Postgres 14 or later has to be installed, but needn't be running.
@@ -9,7 +9,7 @@ Postgres 14 or later has to be installed, but needn't be running.
     stet run        # serves http://127.0.0.1:8080, on a development database
     stet release    # writes a build to out/, which uses the Postgres that DATABASE_URL names
 
-HOST and PORT say where it listens. With the same ADMIN_TOKEN and an empty database, this divides a parish in two:
+HOST and PORT say where it listens. With the same ADMIN_TOKEN and an empty database, this bills a parish and then divides it in two:
 
 ```sh
 api() { curl -s "127.0.0.1:8080$1" -H "Authorization: Bearer $ADMIN_TOKEN" "${@:2}"; echo; }
@@ -20,6 +20,8 @@ api /churches --json '{"parish_id": 1, "name": "St John", "weight": 1}'
 api /houses --json '{"parish_id": 1, "address": "The Vicarage"}'
 api /posts --json '{"title": "Vicar", "holder": "Ann Lee", "parish_id": 1, "house_id": 1,
   "stipend": 31000, "contributions": [{"parish_id": 1, "amount": 31000}]}'
+api /billings --json '{"month": "2027-01"}'   # charges Ashby 2583.34
+api /parishes/1/payments --json '{"amount": 2283.34, "reference": "Cheque 101"}'
 
 api /schemes --json '{"title": "Divide Ashby", "predecessors": [1], "successors": [
   {"parish_id": 2, "churches": [1], "posts": [1]},
@@ -28,15 +30,19 @@ plan=$(api /schemes/1/plan); echo "$plan"   # what it would do
 fingerprint=$(echo "$plan" | grep -o '"fingerprint":"[^"]*"')
 api /schemes/1/enact --json "{$fingerprint}"
 api '/posts?flagged=true'      # East pays 20666.67, West pays 10333.33, and the vicar has no house
+api /balances                  # of the 300 that Ashby owed, East owes 200 and West 100
 ```
 
 ## The API
-Callers send a bearer token. ADMIN_TOKEN signs in as the office, which makes every other account. A treasurer has just one route, `GET /obligations`, which lists what their parish pays toward each post, and the total. These are the office's:
+Callers send a bearer token. ADMIN_TOKEN signs in as the office, which makes every other account. A treasurer has just two routes. `GET /obligations` lists what their parish pays toward each post in a year, and the total, and `GET /statement` is their parish's statement. These are the office's:
 
 | Route | Body or query |
 |-|-|
 | `POST`, `GET /parishes`; `GET`, `PATCH /parishes/:id` | `name` |
-| `GET /parishes/:id/obligations` | |
+| `GET /parishes/:id/obligations`, `GET /parishes/:id/statement` | |
+| `POST`, `GET /billings` | `month`, such as `"2027-01"` |
+| `POST /parishes/:id/payments` | `amount` (negative for a refund or a correction, and never 0), `reference` |
+| `GET /balances` | It lists each active parish's `parish_id`, `name` and `balance` |
 | `POST`, `GET /churches`; `PATCH`, `DELETE /churches/:id` | `parish_id` (when it's added), `name`, `weight`; `?parish_id=` |
 | `POST`, `GET /houses`; `PATCH`, `DELETE /houses/:id` | `parish_id` (when it's added), `address`; `?parish_id=` |
 | `POST`, `GET /posts`; `GET`, `PATCH`, `DELETE /posts/:id` | `title`, `holder` (null if it's vacant), `parish_id`, `house_id`, `stipend`, `contributions`; `?parish_id=`, `?flagged=` |
@@ -48,41 +54,56 @@ Callers send a bearer token. ADMIN_TOKEN signs in as the office, which makes eve
 
 Amounts have up to two decimal places. A list has up to 100 `items`, and if there are more, a `next` to pass as `?after=`. A write that's repeated with the same `Idempotency-Key` header within a day isn't done twice, except that `POST /accounts/:id/token` makes a new token each time. A refusal has an `error`, and a `code` if a rule refused it. `GET /healthz` needs no token.
 
-**A scheme** dissolves each predecessor that isn't also one of its successors. A successor is any active parish, so add a new one first. Its plan lists the moves, each affected post `before` and `after` with its `flags` (`no_house`, `no_parish`), and any `obstacles`, which stop it from being enacted. Each has an `id` and a `kind`:
+**A billing** charges every funder of every post a twelfth of its contribution, and answers with the `month` and its `total`. NOTES.md says which months get the odd cents. The first may be any month from 2000-01 to 2999-12, and each later one has to be the next, or it gets 409 `wrong_month`.
+
+**A statement** has the `parish`, its whole `balance`, which is negative for a credit, and its entries as `items`, oldest first. Each has a `kind`, the time `at` which it was recorded, and the `amount` that it adds to the balance:
+
+| Kind | It also has |
+|-|-|
+| `charge` | `month`, `post_id`, and the post's `title` when it was billed |
+| `payment` | `reference`. A dissolved parish can't pay, and gets 409 `parish_dissolved` |
+| `transfer` | `scheme_id`. The amount is that scheme's net change to the balance |
+
+**A scheme** dissolves each predecessor that isn't also one of its successors. A successor is any active parish, so add a new one first. Its plan lists the moves, each affected post `before` and `after` with its `flags` (`no_house`, `no_parish`), the `transfers` (`from`, `to`, `amount`) that pass on each dissolved parish's balance, and any `obstacles`, which stop it from being enacted. Each has an `id` and a `kind`:
 
 | Kind | Meaning |
 |-|-|
 | `church_`, `house_` or `post_without_successor` | It would be left in a dissolved parish. A vacant post is flagged instead |
 | `church_`, `house_` or `post_not_in_scheme` | The scheme assigns it, but it isn't a predecessor's |
-| `parish_without_weight` | A dissolved parish funds a post, and has neither a sole heir nor a church with any weight that has a successor |
+| `parish_without_weight` | A dissolved parish funds a post or has a balance that isn't 0, and has neither a sole heir nor a church with any weight that has a successor |
 | `parish_not_active` | The parish is unknown, or has been dissolved |
 
-A dissolved parish has a **sole heir** if its churches all go to one successor, or if it has none and the scheme has just one successor. The heir gets its unlisted houses and posts, and its shares whole, even if its churches weigh nothing.
+A dissolved parish has a **sole heir** if its churches all go to one successor, or if it has none and the scheme has just one successor. The heir gets its unlisted houses and posts, and its shares and balance whole, even if its churches weigh nothing.
 
-**A plan's `fingerprint`** changes whenever anything that the plan shows does. An enactment gets 400 without one. Otherwise its refusals come in this order: 404, and then 409 with `scheme_enacted`, `plan_changed` or `scheme_blocked`. After `plan_changed`, read the plan again. So of two schemes that change the same post, read the second's plan after the first is enacted.
+**A plan's `fingerprint`** changes whenever anything that the plan shows does. An enactment gets 400 without one. Otherwise its refusals come in this order: 404, and then 409 with `scheme_enacted`, `plan_changed` or `scheme_blocked`. After `plan_changed`, read the plan again. So of two schemes that change the same post, read the second's plan after the first is enacted. A billing or a payment that changes the balance of a parish that's to be dissolved changes the plan too.
 
 ## What's proved, and what isn't
 **Proved of a post's funding:** the check on its contributions passes exactly when each is positive, they add up to the stipend, and no parish appears twice. That the routes make this check is only tested.
 
-**Proved of every plan,** whatever the draft, and whatever parishes, churches, houses and posts the planner is shown. The claims are on `Plan.of` in src/plan.stet, and src/rules.stet defines their terms.
+**Proved of a post's charges for a month:** they're positive, and their total depends only on the stipend and the month, in such a way that any twelve months in a row add up to the stipend exactly, whoever funds each. Each parish is charged a twelfth of its contribution, rounded down or up to the cent. Which months round up, and that a billing saves these charges for every post, are only tested.
+
+**Proved of every plan,** whatever the draft, and whatever parishes, churches, houses, posts and balances the planner is shown. The claims are on `Plan.of` in src/plan.stet, and src/rules.stet defines their terms.
 - Each post's contributions are still positive and add up to its stipend, with no parish twice.
 - Each parish pays its part of every earlier share, by the weight that it takes of that funder's churches, with each part rounded down or up to the cent. If a funder's churches weigh nothing, or it has none, its sole heir takes its share whole, and without one it keeps it. A parish that the scheme doesn't name pays exactly what it did, provided that the planner is shown none of its churches.
+- A dissolved parish's balance passes on in full, unless it has no weight and no sole heir. Each parish takes the same portion of it as of a share, to within less than a cent. No other parish's balance moves, nothing goes to a parish that the plan dissolves, and no transfer is 0.
 - Each church, house and post goes to the successor that lists it. One that isn't listed stays with a parish that continues. From a dissolved parish, an unlisted house or post goes to the sole heir, and otherwise has no successor. A post with no parish isn't given one.
 - A post keeps its house exactly when both end up in one parish, provided that they start in one. Its `before` is the post as it stood, and its flags say just what it will lack.
-- The obstacles are exactly those in the table above. There are none if the scheme names only active parishes and its predecessors' things, lists every church, house and occupied post of each parish that it dissolves, and dissolves no funder whose churches weigh nothing, provided that each occupied post starts with a parish. If the scheme has just one successor, it needs no weights, and only has to list the churches.
-- A plan with no obstacles gives each occupied post, house and church a parish that it doesn't dissolve, and leaves no contribution with one that it does.
+- The obstacles are exactly those in the table above. There are none if the scheme names only active parishes and its predecessors' things, lists every church, house and occupied post of each parish that it dissolves, and dissolves no parish whose churches weigh nothing while it funds a post or has a balance, provided that each occupied post starts with a parish. If the scheme has just one successor, it needs no weights, and only has to list the churches.
+- A plan with no obstacles gives each occupied post, house and church a parish that it doesn't dissolve, and leaves no contribution, debt or credit with one that it does.
 
-**Proved of the server:** the code that carries a plan out is only ever given one that has no obstacles, was made in the same transaction, and has the fingerprint that the enactment names. A fingerprint is the SHA-256 of the plan's JSON, and no two plans have the same JSON. That the hash covers that JSON, and is the one that the office is shown, is only tested. Every route asks for the staff role, except `GET /obligations` and `GET /healthz`, and those are read-only routes. That the office alone has that role is only tested.
+**Proved of a plan's net changes:** each parish's is what the transfers bring it less what they take, none is 0, and they add up to 0. That an enactment saves them is only tested.
+
+**Proved of the server:** the code that carries a plan out is only ever given one that has no obstacles, was made in the same transaction, and has the fingerprint that the enactment names. A fingerprint is the SHA-256 of the plan's JSON, without `transfers` if there are none, and no two plans have the same such JSON. That the hash covers that JSON, and is the one that the office is shown, is only tested. Every route asks for the staff role, except `GET /obligations`, `GET /statement` and `GET /healthz`, and those are read-only routes. That the office alone has that role is only tested.
 
 **Where the proofs stop.** They can't see what a SQL statement reads or writes, or who a token belongs to, and don't rule out a collision of SHA-256. They cover calls that return, and so not a request that panics or runs out of time.
 
-**Checked by the database** at every commit, whichever route or program wrote: contributions add up to the stipend, a parish funds a post once, an occupied post has a parish, a post's house is in its parish and serves no other post, a dissolved parish has and owes nothing and stays dissolved, and an enacted scheme is never changed or deleted. A test breaks each of these, and checks which rule refuses it.
+**Checked by the database** at every commit, whichever route or program wrote: contributions add up to the stipend, a parish funds a post once, an occupied post has a parish, a post's house is in its parish and serves no other post, a dissolved parish has and owes nothing and stays dissolved, and an enacted scheme is never changed or deleted. Months are billed once each and in a row, a month's charges add up to its total, a scheme's transfers add up to 0, a dissolved parish's balance is 0, and no billing or entry is ever changed or deleted. So the balances add up to all that was billed less all that was paid. A test breaks each of these, and checks which rule refuses it.
 
 **Only tested:**
-- Reading the right rows for a plan, sending it as JSON and saving it, and who pays an odd cent. Runs of generated schemes are compared with a plain model, in the plan that the office reads, what's then saved, and what each treasurer ends up seeing.
-- Signing in, and what treasurers see. A treasurer tries every route in two dioceses that differ in a post's other funders, its stipend and its holder, and has to get the same replies. How long a reply takes isn't compared.
+- Reading the right rows for a plan, sending it as JSON and saving it, the order of its transfers, and who pays an odd cent of a share, a balance or a charge. Runs of generated schemes, billings and payments are compared with a plain model, in the plan that the office reads, what's then saved, and what each treasurer ends up seeing.
+- Signing in, and what treasurers see. A treasurer tries every route in two dioceses that differ in a post's other funders, its stipend and its holder, and in other parishes' entries, and has to get the same replies. How long a reply takes isn't compared.
 - That a token does nothing once it has ended. Every route is tried with one that ends as the request arrives, and a write is raced against its clerk's removal.
-- That a scheme takes effect whole and once, through races and crashes.
-- That a fingerprint stays the same while its plan does, the order of an enactment's refusals, and that a change which arrives with an enactment either stops it or comes after it.
+- That a scheme takes effect, and a month is billed, whole and once, through races and crashes, and that a billing or a payment comes wholly before an enactment or wholly after.
+- That a fingerprint stays the same while its plan does, even if it was enacted before there were transfers, the order of an enactment's refusals, and that a change which arrives with an enactment either stops it or comes after it.
 - The routes' other checks, and the flags in `GET /posts`.
-- Size: test/large_diocese.py reorganizes 1,000 parishes on the built program.
+- Size: test/large_diocese.py bills and reorganizes 1,000 parishes on the built program.
