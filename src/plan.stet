@@ -233,15 +233,9 @@ pub fn Plan.of(draft: Draft, holdings: Holdings) -> Plan {
         == transfer.given_by(result.transfers, parish)
     }
   } by {
-    prove result.obstacles.has(Obstacle { kind: :parish_without_weight, id: parish.value })
-      == rules.is_obstacle(draft, holdings, Obstacle {
-        kind: :parish_without_weight,
-        id: parish.value,
-      })
-
-    if result.obstacles.is_empty() {
-      rules.dissolved_parish_is_left_with_nothing(draft, holdings, result.transfers, parish)
-    }
+    // A balance that couldn't be passed on would be this obstacle.
+    spec obstacle = Obstacle { kind: :parish_without_weight, id: parish.value }
+    prove result.obstacles.has(obstacle) == rules.is_obstacle(draft, holdings, obstacle)
   }
 
   succession = Succession.of(Terms.of(draft), holdings.churches)
@@ -363,6 +357,7 @@ fn wrong_names(terms: Terms, holdings: Holdings) -> List<Obstacle> {
     houses.has(id) == rules.is_foreign_house(terms.draft, holdings, HouseId(id))
   }
 
+  // And the same for posts, so that all four kinds are shown alike.
   prove every id: Int {
     posts.has(id) == rules.is_foreign_post(terms.draft, holdings, PostId(id))
   }

@@ -95,21 +95,3 @@ pub proof fn sound_draft_has_no_obstacle(draft: Draft, holdings: Holdings) {
 
   prove every church in holdings.churches { church_goes_to(draft, church) is not none }
 }
-
-pub proof fn dissolved_parish_is_left_with_nothing(
-  draft: Draft,
-  holdings: Holdings,
-  transfers: [Transfer],
-  parish: ParishId,
-) {
-  require dissolves(draft, parish)
-  require not is_obstacle(draft, holdings, Obstacle {
-    kind: :parish_without_weight,
-    id: parish.value,
-  })
-
-  require gives_its_balance(draft, holdings.churches, holdings.balances, transfers, parish)
-  require every each in transfers { each.to != parish }
-  claim balance_of(holdings.balances, parish) + transfer.taken_by(transfers, parish)
-    == transfer.given_by(transfers, parish)
-}
