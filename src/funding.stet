@@ -9,6 +9,8 @@ pub type Money = Decimal(2)
 // An unpaid post has a stipend of 0, and no funders.
 pub type Amount = Money where 0 <= it <= 10_000_000_000
 
+pub type Percent = Decimal(2) where 0.01 <= it <= 100
+
 pub data Contribution { parish_id: ParishId, amount: Amount }
 pub Contribution is Json
 pub Contribution is Row
@@ -198,4 +200,31 @@ fn add_parts(edit shares: Map<ParishId, Amount>, parts: [Contribution]) {
 
     if part.amount > 0 { shares.get_or_insert(part.parish_id, 0) += part.amount }
   }
+}
+
+// ## Rises
+
+// A raised amount is worked out exactly, in ten-thousandths of a cent.
+const cent = 10_000
+
+fn exactly_raised(amount: Amount, percent: Percent) -> Int { amount.units * (cent + percent.units) }
+
+// Returns none if the stipend would pass the limit on an amount.
+//
+// Each share is raised by itself and rounded down, and the cents that the stipend still needs go to
+// the funders that lost the most by that, or to the lower id of two that lost the same. Splitting
+// the new stipend by the old shares would round twice, which can put a share over a cent out.
+pub fn Funding.raised(self, percent: Percent) -> Funding? {
+  stipend = try Amount.of(Money.units((exactly_raised(@stipend, percent) + cent / 2) / cent))
+  earlier = @contributions().sorted_by(each => -(exactly_raised(each.amount, percent) % cent))
+  var odd_cents = stipend.units - earlier.sum(each => exactly_raised(each.amount, percent) / cent)
+  var shares = Map<ParishId, Amount>()
+  for each in earlier {
+    exact = exactly_raised(each.amount, percent)
+    odd_cent = if odd_cents > 0 and exact % cent > 0 { 1 } else { 0 }
+    shares[each.parish_id] = Money.units(exact / cent + odd_cent)
+    odd_cents -= odd_cent
+  }
+
+  Funding { stipend, shares }
 }
