@@ -53,5 +53,6 @@ The spec is silent on these, and the owner has decided them.
 - A post is flagged whenever it lacks a house or a parish, whether or not a scheme caused that.
 - A treasurer isn't shown a post's stipend or holder. The stipend would give away what another funder pays.
 - One account's writes take turns, and ending its token waits for those that are under way. A read that's under way finishes.
+- An amount or a percentage may be sent in quotes, and has the same limits.
 - Parishes may share a name, so a successor can take its predecessor's.
 - A name has at most 200 characters, a weight is at most 1,000,000,000, an amount is at most 10,000,000,000 (but a balance, a transfer, a month's total or a rise's totals may be more), and a request's body is at most 64 KiB.

@@ -4,13 +4,13 @@ import server/scenarios
 import server/test_db
 import ./scenes {
   TestPost, TestSuccessor, bill, enact_scheme, new_scheme, new_church, new_house, new_parish,
-  new_post, new_treasurer, office, pay, scheme_body, with_server,
+  new_post, new_treasurer, office, pay, raise_by, scheme_body, with_server,
 }
 
 with scenarios
 
-// Each request here gives the test a working one to copy. There's no billing, since that would
-// rightly change the other customer's balance.
+// Each request here gives the test a working one to copy. There's no billing or rise, since those
+// would rightly change what the other customer sees.
 fn set_up_parish(name: Str) -> Customer {
   (parish, neighbor) = (new_parish(name), new_parish("beside {name}"))
   church = new_church(parish, weight: 1)
@@ -40,7 +40,7 @@ fn set_up_parish(name: Str) -> Customer {
     staff: [office()],
     staff_only: [
       "/accounts/*", "/balances", "/billings", "/churches/*", "/houses/*", "/parishes/*",
-      "/posts/*", "/schemes/*",
+      "/posts/*", "/rises", "/schemes/*",
     ],
     refused: [(treasurer, "/* except /obligations /statement /healthz")],
   }
@@ -61,6 +61,7 @@ test "no run of requests gets a 500, as one that broke a rule of the database wo
     _ = office().delete("/posts/{new_post(TestPost { parish: none, holder: none })}")
     treasurers = set_up_parish(name).people
     expect bill("2027-0{office().get("/billings").int_at("items.size") + 1}").status() == 201
+    expect raise_by(2.5).status() == 200
     Customer { people: [office()] + treasurers }
   })
 }

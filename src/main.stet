@@ -19,6 +19,7 @@ import ./parishes
 import ./payments
 import ./posts
 import ./reorganization
+import ./rises
 import ./schemes
 import ./statements
 
@@ -42,6 +43,7 @@ fn add_routes(edit router: http.Router<Credential>) {
   churches.add_routes(edit router)
   houses.add_routes(edit router)
   posts.add_routes(edit router)
+  rises.add_routes(edit router)
   accounts.add_routes(edit router)
   obligations.add_routes(edit router)
   schemes.add_routes(edit router)

@@ -2,7 +2,7 @@ import server/scenarios { Reply, anonymous }
 import server/two_worlds
 import ./scenes {
   TestPost, TestSuccessor, bill, month_body, pay, enact_scheme, new_church, new_house, new_parish,
-  new_post, new_scheme, new_treasurer, office, scheme_body, with_server,
+  new_post, new_scheme, new_treasurer, office, rise_body, scheme_body, with_server,
 }
 
 with scenarios
@@ -79,6 +79,7 @@ test "no reply to a treasurer depends on a post's other funders, its stipend or 
       _ = outsider.put("/schemes/1", scheme_body([1], []))
       _ = outsider.post("/parishes/2/payments", `{"amount":1,"reference":"Cash"}`)
       _ = outsider.post("/billings", month_body("2027-02"))
+      _ = outsider.post("/rises", rise_body(3))
     }
   })
 }

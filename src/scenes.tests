@@ -6,7 +6,7 @@ import server/db { Schema }
 import server/scenarios { Reply, TestClient, as_user }
 import server/test_db
 import ./database
-import ./funding { Money }
+import ./funding { Money, Percent }
 import ./main
 
 const admin_token: Str = "the-admin-token-for-tests"
@@ -131,6 +131,10 @@ pub fn pay(parish: Int, amount: Money, reference: Str = "Cheque 1") -> Reply {
   office().post("/parishes/{parish}/payments", body)
 }
 
+pub fn rise_body(percent: Percent) -> Text { json.object().put("percent", percent).finish() }
+
+pub fn raise_by(percent: Percent) -> Reply { office().post("/rises", rise_body(percent)) }
+
 // The active parishes', in order of id.
 pub fn balances() -> List<Money> {
   listed = office().get("/balances")
@@ -153,7 +157,7 @@ pub fn entries_of(parish: Int) -> List<Text> {
   entries_in(office().get("/parishes/{parish}/statement"))
 }
 
-// ## The diocese in the cases on billing
+// ## The diocese in the cases on billing and rises
 
 pub const ashby = 1
 pub const east = 2
