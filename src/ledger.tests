@@ -1,34 +1,12 @@
 // What happens to the money when requests overlap, or something fails partway.
 import tasks
-import server/scenarios { set_peer, wait }
+import server/scenarios
 import ./scenes {
   TestSuccessor, ashby, balances, bill, colby, divide_ashby, enact_with, entries_of, fingerprint_of,
-  month_body, new_parish, new_scheme, office, outcome, pay, set_up_diocese, with_server,
+  month_body, new_parish, new_scheme, office, outcome, overlap, pay, set_up_diocese, with_server,
 }
 
 with scenarios
-
-// On a slow database, the head start lands one request between any two of the other's statements.
-fn overlap(
-  head_start: Duration,
-  first: concurrent fn() -> Text,
-  second: concurrent fn() -> Text,
-) -> (Text, Text) {
-  set_peer("sql", :slow(100ms))
-  outcomes = tasks.all(
-    () => {
-      if head_start < 0s { wait(0s - head_start) }
-      first()
-    },
-    () => {
-      if head_start > 0s { wait(head_start) }
-      second()
-    },
-  )
-
-  set_peer("sql", :ok)
-  outcomes
-}
 
 test "a billing that arrives with a division stops it, or charges the successors" {
   set_time_limit(120s)

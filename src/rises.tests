@@ -1,8 +1,9 @@
+import tasks
 import server/scenarios { Reply }
 import ./scenes {
-  TestPost, ashby, balances, bill, colby, divide_ashby, east, enact_scheme, enact_with, entries_of,
-  fingerprint_of, money_at, new_house, new_post, new_treasurer, office, outcome, raise_by,
-  rise_body, set_up_diocese, west, with_server,
+  TestPost, ashby, balances, bill, colby, divide_ashby, east, enact_scheme, enact_with,
+  fingerprint_of, money_at, new_house, new_post, new_treasurer, office, outcome, overlap, raise_by,
+  rise_body, set_up_diocese, signed_in, west, with_server,
 }
 
 with scenarios
@@ -153,5 +154,92 @@ test "a rise changes a draft's plan, and not an enacted scheme's" {
 
     plan = office().get("/schemes/{id}/plan")
     expect money_at(plan, "posts.0.stipend") == 31_500 and plan.body == enacted.body
+  })
+}
+
+// ## When requests overlap, or something fails partway
+
+test "of two clerks' rises that arrive together, the second builds on the first" {
+  set_time_limit(120s)
+  with_server(() => {
+    set_up_diocese()
+    clerks = ["ann", "bo"].map(name => {
+      signed_in(name, office().post("/accounts", `{"name":"Clerk","role":"office"}`).int_at("id"))
+    })
+
+    replies =
+      simulate(only: [], () => tasks.map_index(2, i => clerks[i].post("/rises", rise_body(10))))
+    expect replies.map(totals).sorted() == [(30_000, 33_000), (33_000, 36_300)]
+    expect stipend_of(vicar) == 36_300 and funders_of(vicar) == [(ashby, 24_200), (colby, 12_100)]
+  })
+}
+
+test "a billing that arrives with a rise charges every post as before it, or every post as after" {
+  set_time_limit(120s)
+  head_start = each(-6..8) * 200ms
+  with_server(() => {
+    set_up_diocese()
+    _ = new_post(TestPost { parish: east, shares: [(east, 12_000)] })
+    expect overlap(head_start, () => outcome(raise_by(3)), () => outcome(bill("2027-01")))
+      == ("ok", "ok")
+
+    expect balances() == [1_666.67, 1_000, 0, 833.33] or balances() == [1_716.67, 1_030, 0, 858.33]
+    expect [vicar, 2].map(stipend_of) == [30_900, 12_360]
+  })
+}
+
+test "a rise that arrives with a division stops it, or reaches the successors" {
+  set_time_limit(120s)
+  head_start = each(-6..12) * 200ms
+  with_server(() => {
+    set_up_diocese()
+    id = divide_ashby()
+    approved = fingerprint_of(id)
+    (enacted, raised) =
+      overlap(head_start, () => outcome(enact_with(id, approved)), () => outcome(raise_by(5)))
+
+    expect (enacted, raised) is ("ok", "ok") | ("plan_changed", "ok")
+    expect money_at(office().get("/schemes/{id}/plan"), "posts.0.stipend")
+      == if enacted == "ok" { 30_000 } else { 31_500 }
+    expect funders_of(vicar)
+      == if enacted == "ok" {
+        [(east, 14_000), (west, 7_000), (colby, 10_500)]
+      } else {
+        [(ashby, 21_000), (colby, 10_500)]
+      }
+  })
+}
+
+test "a post that's changed during a rise keeps the change, and is raised if that came first" {
+  set_time_limit(120s)
+  head_start = each(-6..8) * 200ms
+  with_server(() => {
+    set_up_diocese()
+    to_west = `{"stipend":1000,"contributions":[{"parish_id":3,"amount":1000}]}`
+    (before, changed) = overlap(
+      head_start,
+      () => raise_by(10).json_at("before"),
+      () => outcome(office().patch("/posts/{vicar}", to_west)),
+    )
+
+    expect (before, changed) is ("30000.00", "ok") | ("1000.00", "ok")
+    expect funders_of(vicar) == [(west, if before == "1000.00" { 1_100 } else { 1_000 })]
+  })
+}
+
+test "whatever fails, a rise reaches every post or none, and a retry makes it once" {
+  set_time_limit(5m)
+  with_server(() => {
+    set_up_diocese()
+    ids = [vicar, funded_by_colby(12_000)]
+    clerk = office().with_header("idempotency-key", "k")
+    first = simulate(() => clerk.post("/rises", rise_body(10)))
+
+    is_raised = stipend_of(vicar) != 30_000
+    if first.end is :status(200) { expect is_raised }
+    expect ids.map(stipend_of) == if is_raised { [33_000, 13_200] } else { [30_000, 12_000] }
+
+    expect totals(clerk.post("/rises", rise_body(10))) == (42_000, 46_200)
+    expect ids.map(funders_of) == [[(ashby, 22_000), (colby, 11_000)], [(colby, 13_200)]]
   })
 }

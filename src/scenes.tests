@@ -2,8 +2,9 @@
 // and clock.
 import json
 import sql
+import tasks
 import server/db { Schema }
-import server/scenarios { Reply, TestClient, as_user }
+import server/scenarios { Reply, TestClient, as_user, set_peer, wait }
 import server/test_db
 import ./database
 import ./funding { Money, Percent }
@@ -120,6 +121,28 @@ pub fn outcome(reply: Reply) -> Text {
   if reply.status() is 200 | 201 { return "ok" }
   expect reply.status() == 409
   reply.text_at("code")
+}
+
+// On a slow database, the head start lands one request between any two of the other's statements.
+pub fn overlap(
+  head_start: Duration,
+  first: concurrent fn() -> Text,
+  second: concurrent fn() -> Text,
+) -> (Text, Text) {
+  set_peer("sql", :slow(100ms))
+  outcomes = tasks.all(
+    () => {
+      if head_start < 0s { wait(0s - head_start) }
+      first()
+    },
+    () => {
+      if head_start > 0s { wait(head_start) }
+      second()
+    },
+  )
+
+  set_peer("sql", :ok)
+  outcomes
 }
 
 pub fn month_body(month: Str) -> Text { json.object().put("month", month).finish() }
