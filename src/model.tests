@@ -1,13 +1,14 @@
-// Runs generated schemes, billings and payments on the server, and on a plain model that shares no
-// code with it. The model numbers things from 0, and the server from 1.
+// Runs generated schemes, rises, billings and payments on the server, and on a plain model that
+// shares no code with it. The model numbers things from 0, and the server from 1.
 import json
 import random
 import server/scenarios { Reply, TestClient }
-import ./funding { Money }
+import ./funding { Money, Percent }
 import ./plan { ObstacleKind }
 import ./scenes {
   TestPost, TestSuccessor, balances, bill, enact_with, entries_in, money_at, pay, transfers_of,
-  new_church, new_house, new_parish, new_post, new_scheme, new_treasurer, office, with_server,
+  new_church, new_house, new_parish, new_post, new_scheme, new_treasurer, office, raise_by,
+  with_server,
 }
 
 with scenarios
@@ -52,8 +53,13 @@ data ModelPlan {
   transfers: List<(Int, Int, Int)> = [],  // from, to and cents
 }
 
-// The office bills some months and records some payments, and then tries a scheme.
-data Turn { months: Int = 0, payments: List<(Int, Int)> = [], scheme: ModelScheme }
+// The office may make a rise, bills some months and records some payments, and then tries a scheme.
+data Turn {
+  rise: Percent? = none,
+  months: Int = 0,
+  payments: List<(Int, Int)> = [],
+  scheme: ModelScheme,
+}
 
 // ## The model
 
@@ -82,6 +88,27 @@ fn Model.add_entry(edit self, parish: Int, kind: Str, cents: Int, details: Str) 
   if cents != 0 { @entries[parish].push(ModelEntry { kind, cents, details }) }
 }
 
+fn Model.stipends(self) -> Money { Money.units(@posts.sum(post => post.cents.sum())) }
+
+// Pays each post's new stipend from its shares rounded down, and then a cent at a time from whoever
+// is furthest short of the exact figure. Those figures are in ten-thousandths of a cent.
+fn Model.raise(edit self, percent: Percent) {
+  for edit post in @posts {
+    exact = post.cents.map(cents => cents * 10_000 + cents * percent.units)
+    post.cents = exact.map(figure => figure / 10_000)
+    while exact.sum() - post.cents.sum() * 10_000 >= 5_000 {
+      var shortest = 0
+      for i in 0..exact.size {
+        if exact[i] - post.cents[i] * 10_000 > exact[shortest] - post.cents[shortest] * 10_000 {
+          shortest = i
+        }
+      }
+
+      post.cents[shortest] += 1
+    }
+  }
+}
+
 fn month_text(month: Int) -> Text { "{2027 + month / 12}-{(month % 12 + 1).zero_pad(2)}" }
 
 // Deals out each post's whole year a cent at a time, and charges this month's part.
@@ -103,7 +130,8 @@ fn Model.bill(edit self) {
   @month += 1
 }
 
-fn Model.bill_and_pay(edit self, turn: Turn) {
+fn Model.lead_up_to_scheme(edit self, turn: Turn) {
+  if turn.rise is some(percent) { @raise(percent) }
   for _ in 0..turn.months { @bill() }
   for (parish, cents) in turn.payments {
     @add_entry(parish, "payment", -cents, `"reference":"Cheque 1"`)
@@ -300,8 +328,12 @@ fn any_payments(edit rng: random.Rng, model: Model) -> List<(Int, Int)> {
   payments
 }
 
+fn any_percent(edit rng: random.Rng) -> Percent {
+  Percent.units(pick(edit rng, [1, 250, 5_000, 10_000, 1 + rng.below(10_000)]))
+}
+
 // A diocese, and turns to take in it, which bill twelve months in all.
-fn any_run(seed: Int) -> (Model, List<Turn>) {
+fn any_run(seed: Int, has_rises: Bool = false) -> (Model, List<Turn>) {
   var rng = random.new(seed), strays = random.new(seed + seed_count)
   var payers = random.new(seed + 2 * seed_count)
   first = any_diocese(edit rng, month: seed % 12)
@@ -309,7 +341,8 @@ fn any_run(seed: Int) -> (Model, List<Turn>) {
   for round in 0..6 {
     scheme = any_scheme(edit rng, model)
     var turn = Turn { months: 2, payments: any_payments(edit payers, model), scheme }
-    model.bill_and_pay(turn)
+    if has_rises { turn.rise = any_percent(edit payers) }
+    model.lead_up_to_scheme(turn)
     plan = model.plan(scheme)
     if round % 3 == 2 {
       var stray = copy scheme
@@ -340,7 +373,7 @@ test "the generated schemes meet every kind of obstacle, and many meet none" {
     (first, turns) = any_run(seed)
     var model = first
     for turn in turns {
-      model.bill_and_pay(turn)
+      model.lead_up_to_scheme(turn)
       plan = model.plan(turn.scheme)
       kinds.extend(plan.obstacles.map(obstacle => copy obstacle.0))
       if plan.obstacles.is_empty() {
@@ -359,7 +392,7 @@ test "the generated schemes pass on shares of parishes with no churches, and wit
     (first, turns) = any_run(seed)
     var model = first
     for turn in turns {
-      model.bill_and_pay(turn)
+      model.lead_up_to_scheme(turn)
       plan = model.plan(turn.scheme)
       if not plan.obstacles.is_empty() { continue }
       for parish in plan.dissolved {
@@ -385,7 +418,7 @@ test "the generated schemes pass on debts and credits, and some are stopped by a
     (first, turns) = any_run(seed)
     var model = first
     for turn in turns {
-      model.bill_and_pay(turn)
+      model.lead_up_to_scheme(turn)
       plan = model.plan(turn.scheme)
       stopped += plan.obstacles.count(((kind, parish)) => {
         kind == "parish_without_weight" and model.posts.all(post => post.cents[parish] == 0)
@@ -546,45 +579,63 @@ fn expect_treasurer_sees(treasurer: TestClient, parish: Int, model: Model) {
   })
 }
 
+// Returns all that was billed.
+fn expect_server_follows_model(first: Model, turns: [Turn]) -> Money {
+  var model = copy first
+  set_up(model)
+  treasurers = model.active.map(parish => new_treasurer("treasurer{parish}", parish + 1))
+  var billed: Money = 0, paid: Money = 0
+  for turn in turns {
+    raised = if turn.rise is some(percent) { some(raise_by(percent)) } else { none }
+    for i in 0..turn.months {
+      billed += money_at(bill(month_text(model.month + i)), "total")
+    }
+
+    for (parish, cents) in turn.payments {
+      expect pay(parish + 1, Money.units(cents)).status() == 201
+      paid += Money.units(cents)
+    }
+
+    stipends_before = model.stipends()
+    model.lead_up_to_scheme(turn)
+    if raised is some(totals) {
+      expect money_at(totals, "before") == stipends_before
+      expect money_at(totals, "after") == model.stipends()
+    }
+
+    scheme = turn.scheme
+    (id, plan) = (submit(scheme), model.plan(scheme))
+    shown = office().get("/schemes/{id}/plan")
+    expect_plan_is(shown, model, scheme, plan)
+
+    enacted = enact_with(id, shown.text_at("fingerprint"))
+    if plan.obstacles.is_empty() {
+      expect enacted.status() == 200 and enacted.body == shown.body
+      expect office().get("/schemes/{id}/plan").body == shown.body
+      model.enact(plan, scheme_id: id)
+    } else {
+      expect enacted.status() == 409 and enacted.text_at("code") == "scheme_blocked"
+    }
+
+    expect_server_is(model)
+    expect balances().sum() == billed - paid
+  }
+
+  for parish, treasurer in treasurers { expect_treasurer_sees(treasurer, parish, model) }
+  billed
+}
+
 test "each of a run of schemes shows the plan that the model says, and then does just that" {
   set_time_limit(5m)
   (first, turns) = any_run(each(0..seed_count))
   with_server(() => {
-    var model = copy first
-    set_up(model)
-    treasurers = model.active.map(parish => new_treasurer("treasurer{parish}", parish + 1))
-    var billed: Money = 0, paid: Money = 0
-    for turn in turns {
-      for i in 0..turn.months {
-        billed += money_at(bill(month_text(model.month + i)), "total")
-      }
-
-      for (parish, cents) in turn.payments {
-        expect pay(parish + 1, Money.units(cents)).status() == 201
-        paid += Money.units(cents)
-      }
-
-      model.bill_and_pay(turn)
-      scheme = turn.scheme
-      (id, plan) = (submit(scheme), model.plan(scheme))
-      shown = office().get("/schemes/{id}/plan")
-      expect_plan_is(shown, model, scheme, plan)
-
-      enacted = enact_with(id, shown.text_at("fingerprint"))
-      if plan.obstacles.is_empty() {
-        expect enacted.status() == 200 and enacted.body == shown.body
-        expect office().get("/schemes/{id}/plan").body == shown.body
-        model.enact(plan, scheme_id: id)
-      } else {
-        expect enacted.status() == 409 and enacted.text_at("code") == "scheme_blocked"
-      }
-
-      expect_server_is(model)
-      expect balances().sum() == billed - paid
-    }
-
     // Whatever the schemes did, twelve months have charged the stipends exactly.
-    expect billed.units == first.posts.sum(post => post.cents.sum())
-    for parish, treasurer in treasurers { expect_treasurer_sees(treasurer, parish, model) }
+    expect expect_server_follows_model(first, turns) == first.stipends()
   })
+}
+
+test "rises between the schemes change the posts, the plans and the charges as the model says" {
+  set_time_limit(5m)
+  (first, turns) = any_run(each(0..20), has_rises: true)
+  with_server(() => { _ = expect_server_follows_model(first, turns) })
 }
