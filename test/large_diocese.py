@@ -1,14 +1,15 @@
 #!/usr/bin/env python3
-"""Runs the built program on a diocese larger than any real one, and reorganizes and bills all of it."""
+"""Runs the built program on a diocese larger than any real one, and reorganizes, bills and raises it."""
 import http.client
 import json
 import os
 import subprocess
 import time
-from decimal import Decimal
+from decimal import ROUND_HALF_UP, Decimal
 
 TOKEN = "the-admin-token-for-this-script"
 PARISHES = 1000
+CENT = Decimal("0.01")
 connection = http.client.HTTPConnection("127.0.0.1", int(os.environ["PORT"]), timeout=60)
 
 
@@ -58,6 +59,22 @@ def enact(predecessors, successors):
 
 def bill(month):
     call("POST", "/billings", {"month": month})
+
+
+def raise_by(percent):
+    factor = 1 + Decimal(str(percent)) / 100
+    before = list(every("/posts"))
+    totals = call("POST", "/rises", {"percent": percent})
+    after = list(every("/posts"))
+    assert totals == {"before": sum(post["stipend"] for post in before),
+                      "after": sum(post["stipend"] for post in after)}
+
+    for old, new in zip(before, after, strict=True):
+        assert new["stipend"] == (old["stipend"] * factor).quantize(CENT, ROUND_HALF_UP)
+        assert new["stipend"] == sum(each["amount"] for each in new["contributions"])
+        for was, now in zip(old["contributions"], new["contributions"], strict=True):
+            assert now["parish_id"] == was["parish_id"]
+            assert abs(now["amount"] - was["amount"] * factor) < CENT
 
 
 def check_balances(paid):
@@ -112,6 +129,8 @@ def reorganize():
     successors[0]["posts"] = [post["id"] for post in every("/posts")]
     enact([whole], successors)
     assert call("GET", f"/parishes/{whole}/statement")["balance"] == 0
+
+    raise_by(2.37)
 
     # This month has more charges than are recorded in one batch.
     bill("2027-03")
