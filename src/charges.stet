@@ -59,3 +59,11 @@ pub proof fn twelve_months_charge_the_stipend(stipend: Int, first: time.Month) {
   require stipend >= 0
   claim range_list(0, 12).sum(i => month_of_stipend(stipend, (first - 1 + i) % 12 + 1)) == stipend
 }
+
+// A scheme can move the months of a parish's odd cents. But while its contribution stays the same,
+// twelve charges that are each a twelfth of it, as `for_month`'s are, come within 11 cents of it.
+pub proof fn twelve_charges_are_near_the_contribution(contribution: Int, charged: [Int]) {
+  require contribution >= 0, charged.size == 12
+  require every cents in charged { contribution / 12 <= cents <= (contribution + 11) / 12 }
+  claim contribution - 11 <= charged.sum() <= contribution + 11
+}
