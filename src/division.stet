@@ -138,7 +138,6 @@ proof fn transfers_are_near(division: Division, cents: Int, transfers: [Transfer
   claim division.portion(to).is_near(transfer.taken_by(transfers, to), cents)
 
   if division.heirs.find_where(heir => heir.parish_id == to) is some(at) {
-    prove weight_of(division.heirs, to) == division.heirs[at].weight
     prove transfer.taken_by(transfers, to) == transfers[at].amount.units
   }
 }

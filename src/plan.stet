@@ -353,6 +353,7 @@ fn wrong_names(terms: Terms, holdings: Holdings) -> List<Obstacle> {
     churches.has(id) == rules.is_foreign_church(terms.draft, holdings, ChurchId(id))
   }
 
+  // The same for houses.
   prove every id: Int {
     houses.has(id) == rules.is_foreign_house(terms.draft, holdings, HouseId(id))
   }
