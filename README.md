@@ -1,6 +1,6 @@
 # Parish reorganization and stipends
 
-An HTTP service on Postgres for a diocese's stipend office. It unites and divides parishes, carries their clergy posts and houses along, and divides each parish's share of the stipends by its churches' agreed weights. It bills the parishes each month, records their payments, and carries their balances through a scheme. NOTES.md has the rules, and the decisions that SPEC.md left open.
+An HTTP service on Postgres for a diocese's stipend office. It unites and divides parishes, carries their clergy posts and houses along, and divides each parish's share of the stipends by its churches' agreed weights. It bills the parishes each month, records their payments, and carries their balances through a scheme. It also raises all the stipends by a percentage. NOTES.md has the rules, and the decisions that SPEC.md left open.
 
 ## Running it
 Postgres 14 or later has to be installed, but needn't be running.
@@ -46,6 +46,7 @@ Callers send a bearer token. ADMIN_TOKEN signs in as the office, which makes eve
 | `POST`, `GET /churches`; `PATCH`, `DELETE /churches/:id` | `parish_id` (when it's added), `name`, `weight`; `?parish_id=` |
 | `POST`, `GET /houses`; `PATCH`, `DELETE /houses/:id` | `parish_id` (when it's added), `address`; `?parish_id=` |
 | `POST`, `GET /posts`; `GET`, `PATCH`, `DELETE /posts/:id` | `title`, `holder` (null if it's vacant), `parish_id`, `house_id`, `stipend`, `contributions`; `?parish_id=`, `?flagged=` |
+| `POST /rises` | `percent`, from 0.01 to 100, with up to two decimal places |
 | `POST`, `GET /schemes`; `GET`, `PUT`, `DELETE /schemes/:id` | `title`, `predecessors`, `successors` |
 | `GET /schemes/:id/plan` | |
 | `POST /schemes/:id/enact` | The `fingerprint` of the plan that you approve |
@@ -55,6 +56,8 @@ Callers send a bearer token. ADMIN_TOKEN signs in as the office, which makes eve
 Amounts have up to two decimal places. A list has up to 100 `items`, and if there are more, a `next` to pass as `?after=`. A write that's repeated with the same `Idempotency-Key` header within a day isn't done twice, except that `POST /accounts/:id/token` makes a new token each time. A refusal has an `error`, and a `code` if a rule refused it. `GET /healthz` needs no token.
 
 **A billing** charges every funder of every post a twelfth of its contribution, and answers with the `month` and its `total`. NOTES.md says which months get the odd cents. The first may be any month from 2000-01 to 2999-12, and each later one has to be the next, or it gets 409 `wrong_month`.
+
+**A rise** takes every post's stipend up by `percent`, to the nearest cent, and each contribution with it. NOTES.md says who pays the odd cents. It answers 200 with `before` and `after`, the totals of all the stipends. If any stipend would pass the limit on an amount, it gets 409 `stipend_too_large`, and nothing changes. It first shows in the next month billed. A second rise builds on the first, so send an `Idempotency-Key` if you may have to retry.
 
 **A statement** has the `parish`, its whole `balance`, which is negative for a credit, and its entries as `items`, oldest first. Each has a `kind`, the time `at` which it was recorded, and the `amount` that it adds to the balance:
 
@@ -75,12 +78,14 @@ Amounts have up to two decimal places. A list has up to 100 `items`, and if ther
 
 A dissolved parish has a **sole heir** if its churches all go to one successor, or if it has none and the scheme has just one successor. The heir gets its unlisted houses and posts, and its shares and balance whole, even if its churches weigh nothing.
 
-**A plan's `fingerprint`** changes whenever anything that the plan shows does. An enactment gets 400 without one. Otherwise its refusals come in this order: 404, and then 409 with `scheme_enacted`, `plan_changed` or `scheme_blocked`. After `plan_changed`, read the plan again. So of two schemes that change the same post, read the second's plan after the first is enacted. A billing or a payment that changes the balance of a parish that's to be dissolved changes the plan too.
+**A plan's `fingerprint`** changes whenever anything that the plan shows does. An enactment gets 400 without one. Otherwise its refusals come in this order: 404, and then 409 with `scheme_enacted`, `plan_changed` or `scheme_blocked`. After `plan_changed`, read the plan again. So of two schemes that change the same post, read the second's plan after the first is enacted. A billing or a payment that changes the balance of a parish that's to be dissolved changes the plan too, and so does a rise that changes the stipend of a post that it shows.
 
 ## What's proved, and what isn't
 **Proved of a post's funding:** the check on its contributions passes exactly when each is positive, they add up to the stipend, and no parish appears twice. That the routes make this check is only tested.
 
-**Proved of a post's charges for a month:** they're positive, and their total depends only on the stipend and the month, in such a way that any twelve months in a row add up to the stipend exactly, whoever funds each. Each parish is charged a twelfth of its contribution, rounded down or up to the cent. Which months round up, and that a billing saves these charges for every post, are only tested.
+**Proved of a post's charges for a month:** they're positive, and their total depends only on the stipend and the month, in such a way that any twelve months in a row add up to the stipend exactly, whoever funds each. Each parish is charged a twelfth of its contribution, rounded down or up to the cent, so twelve months at one contribution come within 11 cents of it, whatever schemes do to the other funders. Which months round up, and that a billing saves these charges for every post, are only tested.
+
+**Proved of a post's rise:** the new stipend is the exact figure to the nearest cent, with half a cent rounded up, and it's refused exactly when that would pass the limit on an amount. The post has the same funders, whose contributions add up to the new stipend. Each is less than a cent from its own exact figure, and none goes down. Which funders round up, the totals, and that the route saves this for every post and changes nothing else, are only tested.
 
 **Proved of every plan,** whatever the draft, and whatever parishes, churches, houses, posts and balances the planner is shown. The claims are on `Plan.of` in src/plan.stet, and src/rules.stet defines their terms.
 - Each post's contributions are still positive and add up to its stipend, with no parish twice.
@@ -100,10 +105,11 @@ A dissolved parish has a **sole heir** if its churches all go to one successor, 
 **Checked by the database** at every commit, whichever route or program wrote: contributions add up to the stipend, a parish funds a post once, an occupied post has a parish, a post's house is in its parish and serves no other post, a dissolved parish has and owes nothing and stays dissolved, and an enacted scheme is never changed or deleted. Months are billed once each and in a row, a month's charges add up to its total, a scheme's transfers add up to 0, a dissolved parish's balance is 0, and no billing or entry is ever changed or deleted. So the balances add up to all that was billed less all that was paid. A test breaks each of these, and checks which rule refuses it.
 
 **Only tested:**
-- Reading the right rows for a plan, sending it as JSON and saving it, the order of its transfers, and who pays an odd cent of a share, a balance or a charge. Runs of generated schemes, billings and payments are compared with a plain model, in the plan that the office reads, what's then saved, and what each treasurer ends up seeing.
+- Reading the right rows for a plan, sending it as JSON and saving it, the order of its transfers, and who pays an odd cent of a share, a balance, a charge or a rise. Runs of generated schemes, rises, billings and payments are compared with a plain model, in the plan that the office reads, what's then saved, and what each treasurer ends up seeing.
 - Signing in, and what treasurers see. A treasurer tries every route in two dioceses that differ in a post's other funders, its stipend and its holder, and in other parishes' entries, and has to get the same replies. How long a reply takes isn't compared.
 - That a token does nothing once it has ended. Every route is tried with one that ends as the request arrives, and a write is raced against its clerk's removal.
 - That a scheme takes effect, and a month is billed, whole and once, through races and crashes, and that a billing or a payment comes wholly before an enactment or wholly after.
+- That a rise reaches every post or none, through crashes, and once for each idempotency key, and that a billing, an enactment, a change to a post or another rise comes wholly before it or wholly after.
 - That a fingerprint stays the same while its plan does, even if it was enacted before there were transfers, the order of an enactment's refusals, and that a change which arrives with an enactment either stops it or comes after it.
 - The routes' other checks, and the flags in `GET /posts`.
-- Size: test/large_diocese.py bills and reorganizes 1,000 parishes on the built program.
+- Size: test/large_diocese.py bills, reorganizes and raises 1,000 parishes on the built program.
