@@ -112,4 +112,4 @@ A dissolved parish has a **sole heir** if its churches all go to one successor, 
 - That a rise reaches every post or none, through crashes, and once for each idempotency key, and that a billing, an enactment, a change to a post or another rise comes wholly before it or wholly after.
 - That a fingerprint stays the same while its plan does, even if it was enacted before there were transfers, the order of an enactment's refusals, and that a change which arrives with an enactment either stops it or comes after it.
 - The routes' other checks, and the flags in `GET /posts`.
-- Size: test/large_diocese.py bills, reorganizes and raises 1,000 parishes on the built program.
+- Size: test/large_diocese.py bills and reorganizes 1,000 parishes, and raises their stipends, on the built program.

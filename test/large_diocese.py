@@ -1,5 +1,5 @@
 #!/usr/bin/env python3
-"""Runs the built program on a diocese larger than any real one, and reorganizes, bills and raises it."""
+"""Runs the built program on a diocese larger than any real one, reorganizes and bills it, and raises its stipends."""
 import http.client
 import json
 import os
