@@ -87,18 +87,24 @@ A dissolved parish has a **sole heir** if its churches all go to one successor, 
 
 **Proved of a post's rise:** the new stipend is the exact figure to the nearest cent, with half a cent rounded up, and it's refused exactly when that would pass the limit on an amount. The post has the same funders, whose contributions add up to the new stipend. Each is less than a cent from its own exact figure, and none goes down. Which funders round up, the totals, and that the route saves this for every post and changes nothing else, are only tested.
 
-**Proved of every plan,** whatever the draft, and whatever parishes, churches, houses, posts and balances the planner is shown. The claims are on `Plan.of` in src/plan.stet, and src/rules.stet defines their terms.
+**Proved of every plan,** whatever the draft. These rules cover the parishes, churches, houses, posts and balances that the planner is shown. That it's shown the right ones, and that an enactment saves what the plan says, are only tested. The claims are on `Plan.of` in src/plan.stet, and src/rules.stet defines their terms.
 - Each post's contributions are still positive and add up to its stipend, with no parish twice.
-- Each parish pays its part of every earlier share, by the weight that it takes of that funder's churches, with each part rounded down or up to the cent. If a funder's churches weigh nothing, or it has none, its sole heir takes its share whole, and without one it keeps it. A parish that the scheme doesn't name pays exactly what it did, provided that the planner is shown none of its churches.
-- A dissolved parish's balance passes on in full, unless it has no weight and no sole heir. Each parish takes the same portion of it as of a share, to within less than a cent. No other parish's balance moves, nothing goes to a parish that the plan dissolves, and no transfer is 0.
+- A funder's share of a stipend is divided among the parishes that end up with its churches, by those churches' weights. Each part is rounded down or up to the cent. If there's no weight to divide by, the funder's sole heir takes the share whole. Without a sole heir, the funder keeps it.
+- A parish that the scheme doesn't name has exactly the same yearly contributions, provided that the planner is shown none of its churches. Its monthly charges can still change by a cent a post.
+- A dissolved parish's balance passes on in full, unless there's no weight to divide by and no sole heir. It's divided as a share is, to within less than a cent. Only a dissolved parish passes a balance on, none receives one, and no transfer is 0.
 - Each church, house and post goes to the successor that lists it. One that isn't listed stays with a parish that continues. From a dissolved parish, an unlisted house or post goes to the sole heir, and otherwise has no successor. A post with no parish isn't given one.
 - A post keeps its house exactly when both end up in one parish, provided that they start in one. Its `before` is the post as it stood, and its flags say just what it will lack.
-- The obstacles are exactly those in the table above. There are none if the scheme names only active parishes and its predecessors' things, lists every church, house and occupied post of each parish that it dissolves, and dissolves no parish whose churches weigh nothing while it funds a post or has a balance, provided that each occupied post starts with a parish. If the scheme has just one successor, it needs no weights, and only has to list the churches.
+- The obstacles are exactly those in the table above.
+- A complete scheme has no obstacles, provided that each occupied post starts with a parish. It's complete if all three of these hold:
+  - It names only active parishes, and only its predecessors' churches, houses and posts.
+  - It lists every church, house and occupied post of each parish that it dissolves. With just one successor, the churches are enough.
+  - Each parish that it dissolves has a church with some weight, or else funds no post and has a balance of 0. With just one successor, this isn't needed.
 - A plan with no obstacles gives each occupied post, house and church a parish that it doesn't dissolve, and leaves no contribution, debt or credit with one that it does.
+- The net change to a parish's balance is what the transfers bring it less what they take. These changes add up to 0, and one of 0 is left out. This claim is on `net_changes` in src/transfer.stet.
 
-**Proved of a plan's net changes:** each parish's is what the transfers bring it less what they take, none is 0, and they add up to 0. That an enactment saves them is only tested.
+**Proved of an enactment:** a plan is carried out only if it has no obstacles, was made in the same transaction, and has the fingerprint that the request names. Two different plans never give the same JSON to hash. That the fingerprint is the SHA-256 of that JSON (without `transfers` if there are none), and that the office is shown the same fingerprint, are only tested.
 
-**Proved of the server:** the code that carries a plan out is only ever given one that has no obstacles, was made in the same transaction, and has the fingerprint that the enactment names. A fingerprint is the SHA-256 of the plan's JSON, without `transfers` if there are none, and no two plans have the same such JSON. That the hash covers that JSON, and is the one that the office is shown, is only tested. Every route asks for the staff role, except `GET /obligations`, `GET /statement` and `GET /healthz`, and those are read-only routes. That the office alone has that role is only tested.
+**Proved of the routes:** each one requires a caller with the staff role, except `GET /obligations`, `GET /statement` and `GET /healthz`, which are read-only. That only the office has the staff role, and that a treasurer sees only their own parish, are only tested.
 
 **Where the proofs stop.** They can't see what a SQL statement reads or writes, or who a token belongs to, and don't rule out a collision of SHA-256. They cover calls that return, and so not a request that panics or runs out of time.
 
@@ -106,7 +112,7 @@ A dissolved parish has a **sole heir** if its churches all go to one successor, 
 
 **Only tested:**
 - Reading the right rows for a plan, sending it as JSON and saving it, the order of its transfers, and who pays an odd cent of a share, a balance, a charge or a rise. Runs of generated schemes, rises, billings and payments are compared with a plain model, in the plan that the office reads, what's then saved, and what each treasurer ends up seeing.
-- Signing in, and what treasurers see. A treasurer tries every route in two dioceses that differ in a post's other funders, its stipend and its holder, and in other parishes' entries, and has to get the same replies. How long a reply takes isn't compared.
+- Signing in, and what treasurers see. A treasurer tries every route in two dioceses that differ in a post's other funders, its stipend and its holder, and in other parishes' entries, and has to get the same replies. That treasurer's parish has the lowest id, since another's odd cents can depend on the other funders. How long a reply takes isn't compared.
 - That a token does nothing once it has ended. Every route is tried with one that ends as the request arrives, and a write is raced against its clerk's removal.
 - That a scheme takes effect, and a month is billed, whole and once, through races and crashes, and that a billing or a payment comes wholly before an enactment or wholly after.
 - That a rise reaches every post or none, through crashes, and once for each idempotency key, and that a billing, an enactment, a change to a post or another rise comes wholly before it or wholly after.
