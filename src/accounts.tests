@@ -1,6 +1,9 @@
 import tasks
 import server/scenarios { served_routes, set_peer, wait }
-import ./scenes { TestPost, new_house, new_parish, new_treasurer, office, signed_in, with_server }
+import ./scenes {
+  TestPost, money_at, new_house, new_parish, new_treasurer, office, set_up_diocese, signed_in,
+  with_server, with_token,
+}
 
 with scenarios
 
@@ -35,6 +38,39 @@ test "a treasurer needs a real parish, and can't act as the office" {
       `{"name":"Tom","role":"office","parish_id":1}`,
     )
     expect office().post("/accounts", body).status() == 422
+  })
+}
+
+test "only the admin gets a token for another's office account" {
+  with_server(() => {
+    (ann_id, bo_id) = (new_clerk(), new_clerk())
+    (ann, bo) = (signed_in("ann", ann_id), signed_in("bo", bo_id))
+    spare = ann.post("/accounts", `{"name":"Spare","role":"office"}`)
+    expect spare.status() == 201
+
+    spare_id = spare.int_at("id")
+    for id in [spare_id, bo_id] { expect ann.post("/accounts/{id}/token", "").status() == 403 }
+    expect bo.get("/parishes").status() == 200
+    expect ann.post("/accounts/{spare_id + 1}/token", "").status() == 404
+    expect office().post("/accounts/{spare_id}/token", "").status() == 201
+  })
+}
+
+test "a clerk's own tokens end with their account, and one that they got for a treasurer doesn't" {
+  with_server(() => {
+    set_up_diocese()
+    id = new_clerk()
+    first = signed_in("clerk", id)
+    replaced = first.post("/accounts/{id}/token", "")
+    second = with_token("clerk", replaced.text_at("token"))
+    added = second.post("/accounts", `{"name":"Tess","role":"treasurer","parish_id":4}`)
+    handed = second.post("/accounts/{added.int_at("id")}/token", "")
+    expect [replaced.status(), added.status(), handed.status()] == [201, 201, 201]
+
+    expect office().delete("/accounts/{id}").status() == 204
+    expect first.get("/parishes").status() == 401 and second.get("/parishes").status() == 401
+    obligations = with_token("tess", handed.text_at("token")).get("/obligations")
+    expect money_at(obligations, "total") == 10_000
   })
 }
 
