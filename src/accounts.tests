@@ -1,5 +1,6 @@
+import random
 import tasks
-import server/scenarios { served_routes, set_peer, wait }
+import server/scenarios { TestClient, served_routes, set_peer, wait }
 import ./scenes {
   TestPost, money_at, new_house, new_parish, new_treasurer, office, set_up_diocese, signed_in,
   with_server, with_token,
@@ -167,5 +168,50 @@ test "of two clerks who remove each other at once, just one stays" {
 
     expect statuses.sorted() == [204, 401]
     expect office().get("/accounts").int_at("items.size") == 1
+  })
+}
+
+// A token, and the account of the clerk who was handed it.
+data Handed { to: Int, client: TestClient }
+
+fn acts_for_office(client: TestClient) -> Bool { client.get("/parishes").status() == 200 }
+
+// Three clerks add accounts, ask for tokens and remove accounts, using any token that they've been
+// handed.
+test "whatever the clerks ask for, none acts for the office once they're removed" {
+  set_time_limit(120s)
+  var rng = random.new(each(0..12))
+  with_server(() => {
+    _ = new_parish("Ashby")
+    ids = List.filled_by(3, _ => new_clerk())
+    var handed = ids.map(id => Handed { to: id, client: signed_in("clerk", id) })
+    var last_id = ids.size
+    for _ in 0..25 {
+      Handed { to, client } = copy handed[rng.below(handed.size)]
+      account = 1 + rng.below(last_id)
+      match rng.below(10) {
+        0 => _ = client.delete("/accounts/{account}")
+        1..=3 => {
+          role = [`"office"`, `"treasurer","parish_id":1`][rng.below(2)]
+          added = client.post("/accounts", "\{\"name\":\"Spare\",\"role\":{role}}")
+          if added.status() == 201 { last_id = added.int_at("id") }
+        }
+        else => {
+          reply = client.post("/accounts/{account}/token", "")
+          if reply.status() == 201 {
+            handed.push(Handed { to, client: with_token("clerk", reply.text_at("token")) })
+          }
+        }
+      }
+    }
+
+    // Until they're removed, each can still work, whatever the others have asked for.
+    for id in ids {
+      own = handed.filter(token => token.to == id)
+      could_act = own.any(token => acts_for_office(token.client))
+      was_there = office().delete("/accounts/{id}").status() == 204
+      expect not own.any(token => acts_for_office(token.client))
+      expect could_act == was_there
+    }
   })
 }
