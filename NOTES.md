@@ -18,6 +18,7 @@ There are none.
 12. No entry is ever changed or removed, even if its post is abolished or its parish dissolved.
 13. Every funder bears the same rise: its new contribution is less than a cent from the exact figure.
 14. A rise reaches every post or none, and a billing or an enactment comes wholly before it or wholly after.
+15. Once a clerk is removed, no token that they were handed acts for the office. README.md has the exception, for tokens from before this rule.
 
 ## Settled rules
 The spec is silent on these, and the owner has decided them.

@@ -51,9 +51,11 @@ Callers send a bearer token. ADMIN_TOKEN signs in as the office, which makes eve
 | `GET /schemes/:id/plan` | |
 | `POST /schemes/:id/enact` | The `fingerprint` of the plan that you approve |
 | `POST`, `GET /accounts`; `DELETE /accounts/:id` | `name`, `role` (`office` or `treasurer`), a treasurer's `parish_id` |
-| `POST /accounts/:id/token` | It returns a new token, and ends the last one |
+| `POST /accounts/:id/token` | It returns a new token, and ends the last one. See below for who may ask |
 
 Amounts have up to two decimal places. A list has up to 100 `items`, and if there are more, a `next` to pass as `?after=`. A write that's repeated with the same `Idempotency-Key` header within a day isn't done twice, except that `POST /accounts/:id/token` makes a new token each time. A refusal has an `error`, and a `code` if a rule refused it. `GET /healthz` needs no token.
+
+**A token** for an office account is given only to the admin, or to the clerk who's replacing their own. Any other clerk gets 403, and the account's token keeps working. Every clerk may add and remove accounts, and get a treasurer's token. A treasurer's token lasts until it's replaced or its account is removed, whoever asked for it. So does any token that was handed out before this rule, and whoever has one can renew it, so after upgrading, the admin should replace each office account's token.
 
 **A billing** charges every funder of every post a twelfth of its contribution, and answers with the `month` and its `total`. NOTES.md says which months get the odd cents. The first may be any month from 2000-01 to 2999-12, and each later one has to be the next, or it gets 409 `wrong_month`.
 
@@ -114,6 +116,7 @@ A dissolved parish has a **sole heir** if its churches all go to one successor, 
 - Reading the right rows for a plan, sending it as JSON and saving it, the order of its transfers, and who pays an odd cent of a share, a balance, a charge or a rise. Runs of generated schemes, rises, billings and payments are compared with a plain model, in the plan that the office reads, what's then saved, and what each treasurer ends up seeing.
 - Signing in, and what treasurers see. A treasurer tries every route in two dioceses that differ in a post's other funders, its stipend and its holder, and in other parishes' entries, and has to get the same replies. That treasurer's parish has the lowest id, since another's odd cents can depend on the other funders. How long a reply takes isn't compared.
 - That a token does nothing once it has ended. Every route is tried with one that ends as the request arrives, and a write is raced against its clerk's removal.
+- That a removed clerk is left with no token that acts for the office. Three clerks send generated runs of requests for accounts and tokens, and are then removed.
 - That a scheme takes effect, and a month is billed, whole and once, through races and crashes, and that a billing or a payment comes wholly before an enactment or wholly after.
 - That a rise reaches every post or none, through crashes, and once for each idempotency key, and that a billing, an enactment, a change to a post or another rise comes wholly before it or wholly after.
 - That a fingerprint stays the same while its plan does, even if it was enacted before there were transfers, the order of an enactment's refusals, and that a change which arrives with an enactment either stops it or comes after it.

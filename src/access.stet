@@ -76,7 +76,7 @@ fn live_account(edit tx: Tx, credential: Credential) -> LiveAccount? {
   account
 }
 
-// A member of the stipend office, who may see and change everything.
+// A member of the stipend office, who may see and change the whole diocese.
 pub check Office { staff: http.Staff<Credential> }
 
 pub Office is verbs.Caller<Credential> {
@@ -85,6 +85,15 @@ pub Office is verbs.Caller<Credential> {
   fn admit(take by: http.Staff<Credential>, _given: (), edit tx: Tx) -> Office {
     _ = live_account(edit tx, by.id)
     Office { staff: by }
+  }
+}
+
+// Removing a clerk ends only their own account's token, so that's the only office account whose
+// token they may be handed.
+pub fn Office.may_get_token(self, account: AccountId, role: Role) -> Bool {
+  match @staff.id {
+    :admin => true
+    :token(own, _) => role is :treasurer or account.value == own
   }
 }
 

@@ -47,6 +47,9 @@ fn remove_account(office: Office, edit tx: Tx, id: AccountId) {
 
 // The account's last token stops working.
 fn replace_token(office: Office, edit tx: Tx, id: AccountId) -> http.Response {
+  account = error.found(tx.find<Account>(access.accounts(office), id))
+  if not office.may_get_token(id, account.role) { fail error.forbidden() }
+
   token = auth.new_token()
   tx.must_change("update {access.accounts(office)} set token_hash = {token.hash} where id = {id}")
   http.json_with_token(201, "token", token)
