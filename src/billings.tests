@@ -1,9 +1,9 @@
 import tasks
 import server/scenarios { Reply }
 import ./scenes {
-  TestPost, ashby, balances, bill, colby, divide_ashby, east, enact_scheme, entries_in, entries_of,
-  money_at, month_body, new_post, new_treasurer, office, pay, set_up_diocese, signed_in,
-  transfers_of, west, with_server,
+  TestPost, ashby, balances, bill, bill_confirmed, colby, confirmed, outcome, divide_ashby, east,
+  enact_scheme, entries_in, entries_of, money_at, month_body, new_post, new_treasurer, office, pay,
+  set_up_diocese, signed_in, transfers_of, west, with_server,
 }
 
 with scenarios
@@ -87,6 +87,35 @@ test "only the next month can be billed, and by just one of two clerks" {
     expect office().get("/billings").json_at("items")
       == `[{"month":"2027-01","total":2500.00},{"month":"2027-02","total":2500.00}]`
     expect balances() == [3_333.34, 0, 0, 1_666.66]
+  })
+}
+
+test "a mistyped first month isn't billed, and the right one then is" {
+  meant = each("2026-12", "2027-01", "2027-02")
+  with_server(() => {
+    set_up_diocese()
+    for month in ["2072-01", "2026-01", "2026-11", "2027-03"] {
+      expect outcome(bill(month)) == "confirm_needed"
+    }
+
+    expect office().get("/billings").json_at("items") == "[]"
+    expect_billed(meant, 2_500)
+  })
+}
+
+test "a distant first month is billed once it's confirmed, and later months need no confirming" {
+  with_server(() => {
+    set_up_diocese()
+    for body in [month_body("1999-12"), confirmed(month_body("1999-12"))] {
+      expect office().post("/billings", body).status() == 400
+    }
+
+    expect outcome(office().post("/billings", `{"month":"2025-04","confirm":false}`))
+      == "confirm_needed"
+    expect bill_confirmed("2025-04").status() == 201
+    expect_billed("2025-05", 2_500)
+    expect is_wrong_month(bill("2027-01")) and is_wrong_month(bill_confirmed("2027-01"))
+    expect bill_confirmed("2025-06").status() == 201
   })
 }
 

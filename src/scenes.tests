@@ -3,8 +3,9 @@
 import json
 import sql
 import tasks
+import time
 import server/db { Schema }
-import server/scenarios { Reply, TestClient, as_user, set_peer, wait }
+import server/scenarios { Reply, TestClient, as_user, checkpoint, move_clock, set_peer, wait }
 import server/test_db
 import ./database
 import ./funding { Money, Percent }
@@ -18,15 +19,24 @@ pub fn with_rows(inserts: [Sql], scene: fn()) {
   with_old_rows(database.Migrations.steps.size, inserts, scene)
 }
 
-// The rows are added after that many migrations, and the server runs the rest as it starts.
+// The rows are added after that many migrations, and the server runs the rest as it starts. The
+// scene's present month is 2027-01.
 pub fn with_old_rows(migrations: Int, inserts: [Sql], scene: fn()) {
   test_db.run(
     main.main,
     database.Migrations.steps[..migrations],
     settings: ["ADMIN_TOKEN={admin_token}"],
     inserts: inserts,
-    scene,
+    () => {
+      set_date("2027-01-15T09:00:00Z")
+      scene()
+    },
   )
+}
+
+pub fn set_date(text: Str) {
+  to = time.parse_moment(text) else panic("that's a time")
+  move_clock(to - Moment.from_ms(checkpoint().at))
 }
 
 pub fn with_token(name: Str, token: Str) -> TestClient {
@@ -148,6 +158,13 @@ pub fn overlap(
 pub fn month_body(month: Str) -> Text { json.object().put("month", month).finish() }
 
 pub fn bill(month: Str) -> Reply { office().post("/billings", month_body(month)) }
+
+// Adds `"confirm": true` to a billing's or a rise's body.
+pub fn confirmed(body: Str) -> Text { body.replace("}", `,"confirm":true}`) }
+
+pub fn bill_confirmed(month: Str) -> Reply {
+  office().post("/billings", confirmed(month_body(month)))
+}
 
 pub fn pay(parish: Int, amount: Money, reference: Str = "Cheque 1") -> Reply {
   body = json.object().put("amount", amount).put("reference", reference).finish()
