@@ -3,7 +3,7 @@ import server/scenarios { Reply }
 import ./scenes {
   TestPost, ashby, balances, bill, bill_confirmed, colby, confirmed, outcome, divide_ashby, east,
   enact_scheme, entries_in, entries_of, money_at, month_body, new_post, new_treasurer, office, pay,
-  set_up_diocese, signed_in, transfers_of, west, with_server,
+  set_date, set_up_diocese, signed_in, transfers_of, west, with_server,
 }
 
 with scenarios
@@ -116,6 +116,32 @@ test "a distant first month is billed once it's confirmed, and later months need
     expect_billed("2025-05", 2_500)
     expect is_wrong_month(bill("2027-01")) and is_wrong_month(bill_confirmed("2027-01"))
     expect bill_confirmed("2025-06").status() == 201
+  })
+}
+
+// The times are at the very ends of months and years.
+test "at any date, the books can start unconfirmed only in the present month or one beside it" {
+  set_time_limit(120s)
+  (now, near) = each(
+    ("2027-01-01T00:00:00Z", ["2026-12", "2027-01", "2027-02"]),
+    ("2027-01-31T23:59:00Z", ["2026-12", "2027-01", "2027-02"]),
+    ("2027-12-31T23:59:00Z", ["2027-11", "2027-12", "2028-01"]),
+    ("2028-02-29T23:59:00Z", ["2028-01", "2028-02", "2028-03"]),
+    ("2028-03-01T00:00:00Z", ["2028-02", "2028-03", "2028-04"]),
+  )
+  meant = each(0..3)
+  with_server(() => {
+    set_up_diocese()
+    set_date(now)
+    for year in [2000, 2026, 2027, 2028, 2029, 2072, 2999] {
+      for number in 1..=12 {
+        month = "{year}-{number.zero_pad(2)}"
+        if not near.has(month) { expect outcome(bill(month)) == "confirm_needed" }
+      }
+    }
+
+    expect balances() == [0, 0, 0, 0]
+    expect_billed(near[meant], 2_500)
   })
 }
 
