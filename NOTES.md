@@ -46,7 +46,7 @@ The spec is silent on these, and the owner has decided them.
 - A draft is planned afresh when it's enacted, from the weights, posts and houses as they are then. An enacted scheme's plan is kept as it was, with the fingerprint that was approved, and can't be undone except by another scheme. One that was enacted before there were fingerprints shows its saved plan's.
 - A fingerprint covers the order of a plan's lists too. `dissolved` and some obstacles are in the draft's order, so a redraft that only reorders them has to be read again. It doesn't cover what a plan leaves out, such as names, holders and the scheme's id.
 - A plan with no transfers has the fingerprint that it had before there were any. A billing or a payment changes a fingerprint only if it changes the balance of a parish that the scheme dissolves.
-- The month that's billed needn't be the calendar's, and a billing can't be undone. A wrong charge is put right by a payment. 2999-12 is the last month that can be billed.
+- After the first, the month that's billed needn't be near the calendar's, and a billing can't be undone. A wrong charge is put right by a payment. 2999-12 is the last month that can be billed.
 - Two payments may have the same reference, and both count. A payment may be more than is owed.
 - A scheme may have no successors, which is how to dissolve an empty parish that was added by mistake.
 - Only a scheme moves a church or a house. The office can move a post at any time.

@@ -19,9 +19,9 @@ api /churches --json '{"parish_id": 1, "name": "St Mary", "weight": 2}'
 api /churches --json '{"parish_id": 1, "name": "St John", "weight": 1}'
 api /houses --json '{"parish_id": 1, "address": "The Vicarage"}'
 api /posts --json '{"title": "Vicar", "holder": "Ann Lee", "parish_id": 1, "house_id": 1,
-  "stipend": 31000, "contributions": [{"parish_id": 1, "amount": 31000}]}'
-api /billings --json '{"month": "2027-01"}'   # charges Ashby 2583.34
-api /parishes/1/payments --json '{"amount": 2283.34, "reference": "Cheque 101"}'
+  "stipend": 30000, "contributions": [{"parish_id": 1, "amount": 30000}]}'
+api /billings --json "{\"month\": \"$(date -u +%Y-%m)\"}"   # charges Ashby 2500
+api /parishes/1/payments --json '{"amount": 2200, "reference": "Cheque 101"}'
 
 api /schemes --json '{"title": "Divide Ashby", "predecessors": [1], "successors": [
   {"parish_id": 2, "churches": [1], "posts": [1]},
@@ -29,7 +29,7 @@ api /schemes --json '{"title": "Divide Ashby", "predecessors": [1], "successors"
 plan=$(api /schemes/1/plan); echo "$plan"   # what it would do
 fingerprint=$(echo "$plan" | grep -o '"fingerprint":"[^"]*"')
 api /schemes/1/enact --json "{$fingerprint}"
-api '/posts?flagged=true'      # East pays 20666.67, West pays 10333.33, and the vicar has no house
+api '/posts?flagged=true'      # East pays 20000, West pays 10000, and the vicar has no house
 api /balances                  # of the 300 that Ashby owed, East owes 200 and West 100
 ```
 
@@ -40,7 +40,7 @@ Callers send a bearer token. ADMIN_TOKEN signs in as the office, which makes eve
 |-|-|
 | `POST`, `GET /parishes`; `GET`, `PATCH /parishes/:id` | `name` |
 | `GET /parishes/:id/obligations`, `GET /parishes/:id/statement` | |
-| `POST`, `GET /billings` | `month`, such as `"2027-01"` |
+| `POST`, `GET /billings` | `month`, such as `"2027-01"`, and an optional `confirm` |
 | `POST /parishes/:id/payments` | `amount` (negative for a refund or a correction, and never 0), `reference` |
 | `GET /balances` | It lists each active parish's `parish_id`, `name` and `balance` |
 | `POST`, `GET /churches`; `PATCH`, `DELETE /churches/:id` | `parish_id` (when it's added), `name`, `weight`; `?parish_id=` |
@@ -57,7 +57,7 @@ Amounts have up to two decimal places. A list has up to 100 `items`, and if ther
 
 **A token** for an office account is given only to the admin, or to the clerk who's replacing their own. Any other clerk gets 403, and the account's token keeps working. Every clerk may add and remove accounts, and get a treasurer's token. A treasurer's token lasts until it's replaced or its account is removed, whoever asked for it. So does any token that was handed out before this rule, and whoever has one can renew it, so after upgrading, the admin should replace each office account's token.
 
-**A billing** charges every funder of every post a twelfth of its contribution, and answers with the `month` and its `total`. NOTES.md says which months get the odd cents. The first may be any month from 2000-01 to 2999-12, and each later one has to be the next, or it gets 409 `wrong_month`.
+**A billing** charges every funder of every post a twelfth of its contribution, and answers with the `month` and its `total`. NOTES.md says which months get the odd cents. The first may be any month from 2000-01 to 2999-12. But no billing can be removed, so a first month that isn't the present one in UTC, the one before or the one after gets 409 `confirm_needed`, unless the body has `"confirm": true`. Each later one has to be the next, confirmed or not, or it gets 409 `wrong_month`.
 
 **A rise** takes every post's stipend up by `percent`, to the nearest cent, and each contribution with it. NOTES.md says who pays the odd cents. It answers 200 with `before` and `after`, the totals of all the stipends. If any stipend would pass the limit on an amount, it gets 409 `stipend_too_large`, and nothing changes. It first shows in the next month billed. A second rise builds on the first, so send an `Idempotency-Key` if you may have to retry.
 

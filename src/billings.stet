@@ -2,6 +2,7 @@
 import error
 import json { Json }
 import sql { Row }
+import time
 import server/db { Page, Tx }
 import server/http { Created }
 import server/verbs { Verbs }
@@ -21,13 +22,19 @@ pub fn add_routes(edit router: http.Router<Credential>) {
   })
 }
 
-data NewBilling is Json { month: Month }
+data NewBilling is Json { month: Month, confirm: Bool = false }
 data Billing is Json, Row { month: Month, total: Money }
 
 fn add_billing(office: Office, edit tx: Tx, new: NewBilling) -> Created<Billing> {
   last = tx.one<Month>("select month from {access.billings(office)} order by month desc limit 1")
   if last is some(month) and month.months_until(new.month) != 1 {
     fail error.conflict("that isn't the next month to be billed", "wrong_month")
+  }
+
+  // The first month fixes every later one, and no billing can be removed.
+  present = time.date(Clock.now()).year_month()
+  if last is none and present.months_until(new.month).abs() > 1 and not new.confirm {
+    fail error.conflict("that's far from the present month, so confirm it", "confirm_needed")
   }
 
   rows = tx.all<PostRow>("select * from {access.posts(office)} order by id")

@@ -39,7 +39,7 @@ test "twelve months charge each funder its contribution" {
 test "odd cents go by the calendar, whichever month is billed first" {
   with_server(() => {
     set_up_diocese(from_ashby: 100.07, from_colby: 100)
-    for month in ["2027-11", "2027-12", "2028-01"] { _ = bill(month) }
+    for month in ["2027-11", "2027-12", "2028-01"] { _ = bill_confirmed(month) }
     expect entries_of(ashby)
       == [charge(8.34, "2027-11"), charge(8.33, "2027-12"), charge(8.34, "2028-01")]
     expect entries_of(colby)
@@ -149,7 +149,7 @@ test "of two first months that are billed at once, just one counts" {
   set_time_limit(120s)
   with_server(() => {
     months = ["2000-01", "2999-12"]
-    replies = simulate(only: [], () => tasks.map_index(2, i => bill(months[i])))
+    replies = simulate(only: [], () => tasks.map_index(2, i => bill_confirmed(months[i])))
     expect replies.count(reply => reply.status() == 201) == 1 and replies.count(is_wrong_month) == 1
     expect office().get("/billings").int_at("items.size") == 1
   })
@@ -158,9 +158,9 @@ test "of two first months that are billed at once, just one counts" {
 test "any month from 2000-01 to 2999-12 can be the first, and its billing can be repeated under a key" {
   month = each("2000-01", "2999-12")
   with_server(() => {
-    clerk = office().with_header("idempotency-key", "k")
-    first = clerk.post("/billings", month_body(month))
-    expect first.status() == 201 and clerk.post("/billings", month_body(month)).body == first.body
+    (body, clerk) = (confirmed(month_body(month)), office().with_header("idempotency-key", "k"))
+    first = clerk.post("/billings", body)
+    expect first.status() == 201 and clerk.post("/billings", body).body == first.body
     expect office().get("/billings").json_at("items") == "[{first.body}]"
   })
 }

@@ -6,9 +6,9 @@ import server/scenarios { Reply, TestClient }
 import ./funding { Money, Percent }
 import ./plan { ObstacleKind }
 import ./scenes {
-  TestPost, TestSuccessor, balances, bill, enact_with, entries_in, money_at, pay, transfers_of,
-  new_church, new_house, new_parish, new_post, new_scheme, new_treasurer, office, raise_by,
-  with_server,
+  TestPost, TestSuccessor, balances, bill, bill_confirmed, outcome, enact_with, entries_in,
+  money_at, pay, transfers_of, new_church, new_house, new_parish, new_post, new_scheme,
+  new_treasurer, office, raise_by, with_server,
 }
 
 with scenarios
@@ -588,7 +588,15 @@ fn expect_server_follows_model(first: Model, turns: [Turn]) -> Money {
   for turn in turns {
     raised = if turn.rise is some(percent) { some(raise_by(percent)) } else { none }
     for i in 0..turn.months {
-      billed += money_at(bill(month_text(model.month + i)), "total")
+      // The present month is 2027-01, so a first month after 2027-02 has to be confirmed.
+      month = model.month + i
+      var billing = bill(month_text(month))
+      if month == first.month and month > 1 {
+        expect outcome(billing) == "confirm_needed"
+        billing = bill_confirmed(month_text(month))
+      }
+
+      billed += money_at(billing, "total")
     }
 
     for (parish, cents) in turn.payments {

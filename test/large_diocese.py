@@ -58,7 +58,7 @@ def enact(predecessors, successors):
 
 
 def bill(month):
-    call("POST", "/billings", {"month": month})
+    call("POST", "/billings", {"month": month, "confirm": True})
 
 
 def raise_by(percent):
