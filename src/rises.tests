@@ -3,7 +3,7 @@ import server/scenarios { Reply }
 import ./scenes {
   TestPost, ashby, balances, bill, colby, divide_ashby, east, enact_scheme, enact_with,
   fingerprint_of, money_at, new_house, new_post, new_treasurer, office, outcome, overlap, raise_by,
-  rise_body, set_up_diocese, signed_in, west, with_server,
+  raise_confirmed, rise_body, set_up_diocese, signed_in, west, with_server,
 }
 
 with scenarios
@@ -136,6 +136,27 @@ test "one stipend that would pass the limit stops the whole rise, but the totals
 
     expect totals(raise_by(25)) == (8_000_030_000, 10_000_037_500)
     expect stipend_of(dean) == 10_000_000_000
+  })
+}
+
+test "a rise of more than 10 waits to be confirmed, after a 400 and before the limit on a stipend" {
+  with_server(() => {
+    set_up_diocese()
+    expect outcome(raise_by(25)) == "confirm_needed"
+    expect outcome(raise_by(10.01)) == "confirm_needed"
+    expect outcome(office().post("/rises", `{"percent":25,"confirm":false}`)) == "confirm_needed"
+    for body in [`{"percent":100.01}`, `{"percent":25,"confirm":"yes"}`] {
+      expect office().post("/rises", body).status() == 400
+    }
+
+    expect stipend_of(vicar) == 30_000
+    expect totals(raise_by(10)) == (30_000, 33_000)
+    expect totals(raise_confirmed(25)) == (33_000, 41_250)
+    expect funders_of(vicar) == [(ashby, 27_500), (colby, 13_750)]
+
+    _ = funded_by_colby(9_000_000_000)
+    expect outcome(raise_by(25)) == "confirm_needed"
+    expect outcome(raise_confirmed(25)) == "stipend_too_large"
   })
 }
 

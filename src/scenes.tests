@@ -175,6 +175,10 @@ pub fn rise_body(percent: Percent) -> Text { json.object().put("percent", percen
 
 pub fn raise_by(percent: Percent) -> Reply { office().post("/rises", rise_body(percent)) }
 
+pub fn raise_confirmed(percent: Percent) -> Reply {
+  office().post("/rises", confirmed(rise_body(percent)))
+}
+
 // The active parishes', in order of id.
 pub fn balances() -> List<Money> {
   listed = office().get("/balances")
