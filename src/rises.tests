@@ -160,6 +160,23 @@ test "a rise of more than 10 waits to be confirmed, after a 400 and before the l
   })
 }
 
+test "no stipend goes up by more than a tenth unconfirmed, and no smaller rise is held back" (
+  percent: Percent,
+) {
+  set_time_limit(120s)
+  with_server(() => {
+    set_up_diocese()
+    before = office().get("/posts").body
+    unconfirmed = outcome(raise_by(percent))
+    expect stipend_of(vicar) <= 33_000
+
+    if unconfirmed != "ok" {
+      expect unconfirmed == "confirm_needed" and office().get("/posts").body == before
+      expect raise_confirmed(percent).status() == 200 and stipend_of(vicar) > 33_000
+    }
+  })
+}
+
 test "a rise changes a draft's plan, and not an enacted scheme's" {
   with_server(() => {
     set_up_diocese()
