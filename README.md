@@ -46,7 +46,7 @@ Callers send a bearer token. ADMIN_TOKEN signs in as the office, which makes eve
 | `POST`, `GET /churches`; `PATCH`, `DELETE /churches/:id` | `parish_id` (when it's added), `name`, `weight`; `?parish_id=` |
 | `POST`, `GET /houses`; `PATCH`, `DELETE /houses/:id` | `parish_id` (when it's added), `address`; `?parish_id=` |
 | `POST`, `GET /posts`; `GET`, `PATCH`, `DELETE /posts/:id` | `title`, `holder` (null if it's vacant), `parish_id`, `house_id`, `stipend`, `contributions`; `?parish_id=`, `?flagged=` |
-| `POST /rises` | `percent`, from 0.01 to 100, with up to two decimal places |
+| `POST /rises` | `percent`, from 0.01 to 100, with up to two decimal places, and an optional `confirm` |
 | `POST`, `GET /schemes`; `GET`, `PUT`, `DELETE /schemes/:id` | `title`, `predecessors`, `successors` |
 | `GET /schemes/:id/plan` | |
 | `POST /schemes/:id/enact` | The `fingerprint` of the plan that you approve |
@@ -59,7 +59,7 @@ Amounts have up to two decimal places. A list has up to 100 `items`, and if ther
 
 **A billing** charges every funder of every post a twelfth of its contribution, and answers with the `month` and its `total`. NOTES.md says which months get the odd cents. The first may be any month from 2000-01 to 2999-12. But no billing can be removed, so a first month that isn't the present one in UTC, the one before or the one after gets 409 `confirm_needed`, unless the body has `"confirm": true`. Each later one has to be the next, confirmed or not, or it gets 409 `wrong_month`.
 
-**A rise** takes every post's stipend up by `percent`, to the nearest cent, and each contribution with it. NOTES.md says who pays the odd cents. It answers 200 with `before` and `after`, the totals of all the stipends. If any stipend would pass the limit on an amount, it gets 409 `stipend_too_large`, and nothing changes. It first shows in the next month billed. A second rise builds on the first, so send an `Idempotency-Key` if you may have to retry.
+**A rise** takes every post's stipend up by `percent`, to the nearest cent, and each contribution with it. NOTES.md says who pays the odd cents. It answers 200 with `before` and `after`, the totals of all the stipends. A rise of more than 10 gets 409 `confirm_needed`, unless the body has `"confirm": true`. After that, if any stipend would pass the limit on an amount, it gets 409 `stipend_too_large`. Either way nothing changes. A smaller slip, such as 5.2 for 2.5, isn't caught, and no rise can be undone. It first shows in the next month billed. A second rise builds on the first, so send an `Idempotency-Key` if you may have to retry.
 
 **A statement** has the `parish`, its whole `balance`, which is negative for a credit, and its entries as `items`, oldest first. Each has a `kind`, the time `at` which it was recorded, and the `amount` that it adds to the balance:
 
@@ -119,6 +119,7 @@ A dissolved parish has a **sole heir** if its churches all go to one successor, 
 - That a removed clerk is left with no token that acts for the office. Three clerks send generated runs of requests for accounts and tokens, and are then removed.
 - That a scheme takes effect, and a month is billed, whole and once, through races and crashes, and that a billing or a payment comes wholly before an enactment or wholly after.
 - That a rise reaches every post or none, through crashes, and once for each idempotency key, and that a billing, an enactment, a change to a post or another rise comes wholly before it or wholly after.
+- That a distant first month and a rise of more than 10 wait to be confirmed, and that nothing else does.
 - That a fingerprint stays the same while its plan does, even if it was enacted before there were transfers, the order of an enactment's refusals, and that a change which arrives with an enactment either stops it or comes after it.
 - The routes' other checks, and the flags in `GET /posts`.
 - Size: test/large_diocese.py bills and reorganizes 1,000 parishes, and raises their stipends, on the built program.

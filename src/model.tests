@@ -8,7 +8,7 @@ import ./plan { ObstacleKind }
 import ./scenes {
   TestPost, TestSuccessor, balances, bill, bill_confirmed, outcome, enact_with, entries_in,
   money_at, pay, transfers_of, new_church, new_house, new_parish, new_post, new_scheme,
-  new_treasurer, office, raise_by, with_server,
+  new_treasurer, office, raise_by, raise_confirmed, with_server,
 }
 
 with scenarios
@@ -579,6 +579,14 @@ fn expect_treasurer_sees(treasurer: TestClient, parish: Int, model: Model) {
   })
 }
 
+// One of more than 10 is refused until it's confirmed.
+fn make_rise(percent: Percent) -> Reply {
+  unconfirmed = raise_by(percent)
+  if percent <= 10 { return unconfirmed }
+  expect outcome(unconfirmed) == "confirm_needed"
+  raise_confirmed(percent)
+}
+
 // Returns all that was billed.
 fn expect_server_follows_model(first: Model, turns: [Turn]) -> Money {
   var model = copy first
@@ -586,7 +594,7 @@ fn expect_server_follows_model(first: Model, turns: [Turn]) -> Money {
   treasurers = model.active.map(parish => new_treasurer("treasurer{parish}", parish + 1))
   var billed: Money = 0, paid: Money = 0
   for turn in turns {
-    raised = if turn.rise is some(percent) { some(raise_by(percent)) } else { none }
+    raised = if turn.rise is some(percent) { some(make_rise(percent)) } else { none }
     for i in 0..turn.months {
       // The present month is 2027-01, so a first month after 2027-02 has to be confirmed.
       month = model.month + i

@@ -15,12 +15,16 @@ pub fn add_routes(edit router: http.Router<Credential>) {
   })
 }
 
-data Rise is Json { percent: Percent }
+data Rise is Json { percent: Percent, confirm: Bool = false }
 
 // The sums of all the stipends.
 data Totals is Json { before: Money, after: Money }
 
 fn raise_stipends(office: Office, edit tx: Tx, rise: Rise) -> Totals {
+  if rise.percent > 10 and not rise.confirm {
+    fail error.conflict("that's more than 10 percent, so confirm it", "confirm_needed")
+  }
+
   rows = tx.all<PostRow>("select * from {access.posts(office)} order by id")
   before = posts.read_fundings(office, edit tx, rows)
   after = before.map(each => {

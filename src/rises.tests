@@ -1,7 +1,7 @@
 import tasks
 import server/scenarios { Reply }
 import ./scenes {
-  TestPost, ashby, balances, bill, colby, divide_ashby, east, enact_scheme, enact_with,
+  TestPost, ashby, balances, bill, colby, confirmed, divide_ashby, east, enact_scheme, enact_with,
   fingerprint_of, money_at, new_house, new_post, new_treasurer, office, outcome, overlap, raise_by,
   raise_confirmed, rise_body, set_up_diocese, signed_in, west, with_server,
 }
@@ -55,7 +55,7 @@ test "a rise changes nothing else about a post, even one that has no parish" {
     _ = new_post(TestPost { parish: east, house: new_house(east), shares: [(west, 700)] })
     _ = new_post(TestPost { parish: none, holder: none, shares: [(east, 700)] })
     before = office().get("/posts").body
-    expect totals(raise_by(100)) == (31_400, 62_800)
+    expect totals(raise_confirmed(100)) == (31_400, 62_800)
     expect office().get("/posts").body
       == before
         .replace(":30000.00", ":60000.00")
@@ -117,12 +117,13 @@ test "a rise is the office's alone, and from 0.01 to 100 percent" {
     expect new_treasurer("tess", ashby).post("/rises", rise_body(3)).status() == 403
     expect stipend_of(vicar) == 30_000
 
-    expect raise_by(100).status() == 200 and stipend_of(vicar) == 60_000
+    expect raise_confirmed(100).status() == 200 and stipend_of(vicar) == 60_000
     expect raise_by(0.01).status() == 200 and stipend_of(vicar) == 60_006
     expect totals(office().post("/rises", `{"percent": 2.5}`)) == (60_006, 61_506.15)
 
     // Like an amount, it may be in quotes.
-    expect totals(office().post("/rises", `{"percent": "100"}`)) == (61_506.15, 123_012.30)
+    expect totals(office().post("/rises", confirmed(`{"percent": "100"}`)))
+      == (61_506.15, 123_012.30)
   })
 }
 
@@ -131,10 +132,10 @@ test "one stipend that would pass the limit stops the whole rise, but the totals
     set_up_diocese()
     dean = funded_by_colby(8_000_000_000)
     before = office().get("/posts").body
-    expect outcome(raise_by(25.01)) == "stipend_too_large"
+    expect outcome(raise_confirmed(25.01)) == "stipend_too_large"
     expect stipend_of(vicar) == 30_000 and office().get("/posts").body == before
 
-    expect totals(raise_by(25)) == (8_000_030_000, 10_000_037_500)
+    expect totals(raise_confirmed(25)) == (8_000_030_000, 10_000_037_500)
     expect stipend_of(dean) == 10_000_000_000
   })
 }
