@@ -3,7 +3,7 @@ import server/scenarios { Reply, kill, start }
 import ./scenes {
   TestPost, TestSuccessor, approval_body, balances, entries_of, with_old_rows, enact_with,
   fingerprint_of, new_church, new_house, new_parish, new_post, new_scheme, office, scheme_body,
-  signed_in, with_rows, with_server,
+  set_up_diocese, signed_in, with_rows, with_server,
 }
 
 with scenarios
@@ -72,6 +72,32 @@ test "a changed weight stops an enactment until the plan is read again" {
     expect not refusal.contains(plan.text_at("fingerprint"))
     expect enact_with(scheme, plan.text_at("fingerprint")).status() == 200
     expect funders() == by_weight
+  })
+}
+
+// The vicar's post is vacant, and the division gives its house to West.
+fn draft_parting() -> Int {
+  set_up_diocese()
+  patch("/posts/{vicar}", "\{\"holder\":null,\"house_id\":{new_house(ashby)}}")
+  new_scheme([ashby], [to_east, TestSuccessor { ..to_west, houses: [1] }])
+}
+
+test "a scheme doesn't take the house of a priest who arrived after its plan was read" {
+  with_server(() => {
+    vacant = office().get("/schemes/{draft_parting()}/plan")
+    patch("/posts/{vicar}", `{"holder":"Ann Lee"}`)
+    expect conflict(enact_with(scheme, vacant.text_at("fingerprint"))) == "plan_changed"
+    expect office().get("/posts/{vicar}").int_at("house_id") == 1
+    expect vacant.json_at("posts.0.occupied") == "false"
+    expect vacant.json_at("posts.0.flags") == `["no_house"]`
+
+    occupied = office().get("/schemes/{scheme}/plan")
+    expect occupied.json_at("posts.0.occupied") == "true"
+    patch("/posts/{vicar}", `{"holder":"Bo Park"}`)
+    expect enact_with(scheme, occupied.text_at("fingerprint")).status() == 200
+
+    patch("/posts/{vicar}", `{"holder":null}`)
+    expect office().get("/schemes/{scheme}/plan").body == occupied.body
   })
 }
 
