@@ -286,6 +286,15 @@ pub fn Plan.of(draft: Draft, holdings: Holdings) -> Plan {
   plan
 }
 
+// Whoever approves a plan knows which of its posts have a priest, since the same plan can't come
+// from a diocese in which one of them has been filled or vacated.
+pub proof fn plan_tells_occupied_from_vacant(draft: Draft, seen: Holdings, now: Holdings) {
+  claim if Plan.of(draft, seen) == Plan.of(draft, now) {
+    seen.posts.size == now.posts.size
+      and every i, post in now.posts { seen.posts[i].is_occupied == post.is_occupied }
+  }
+}
+
 fn change_of(succession: Succession, post: Post) -> PostChange {
   claim result.id == post.id and result.reports(post)
   claim result.moves(post, succession.terms.draft, succession.churches)
