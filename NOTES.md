@@ -19,6 +19,7 @@ There are none.
 13. Every funder bears the same rise: its new contribution is less than a cent from the exact figure.
 14. A rise reaches every post or none, and a billing or an enactment comes wholly before it or wholly after.
 15. Once a clerk is removed, no token that they were handed acts for the office. README.md has the exception, for tokens from before this rule.
+16. A scheme never takes a priest's house unless the approved plan showed that post as occupied.
 
 ## Settled rules
 The spec is silent on these, and the owner has decided them.
@@ -44,7 +45,7 @@ The spec is silent on these, and the owner has decided them.
 - While a church has no successor, the blocked plan splits its parish's shares and balance among the churches that have one.
 - A successor whose part is nothing isn't listed as a funder. A church may weigh 0, and a post may have a stipend of 0 and no funders.
 - A draft is planned afresh when it's enacted, from the weights, posts and houses as they are then. An enacted scheme's plan is kept as it was, with the fingerprint that was approved, and can't be undone except by another scheme. One that was enacted before there were fingerprints shows its saved plan's.
-- A fingerprint covers the order of a plan's lists too. `dissolved` and some obstacles are in the draft's order, so a redraft that only reorders them has to be read again. It doesn't cover what a plan leaves out, such as names, holders and the scheme's id.
+- A fingerprint covers the order of a plan's lists too. `dissolved` and some obstacles are in the draft's order, so a redraft that only reorders them has to be read again. It doesn't cover what a plan leaves out, such as names, who holds an occupied post, and the scheme's id.
 - A plan with no transfers has the fingerprint that it had before there were any. A billing or a payment changes a fingerprint only if it changes the balance of a parish that the scheme dissolves.
 - After the first, the month that's billed needn't be near the calendar's, and a billing can't be undone. A wrong charge is put right by a payment. 2999-12 is the last month that can be billed.
 - Two payments may have the same reference, and both count. A payment may be more than is owed.

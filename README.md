@@ -69,7 +69,7 @@ Amounts have up to two decimal places. A list has up to 100 `items`, and if ther
 | `payment` | `reference`. A dissolved parish can't pay, and gets 409 `parish_dissolved` |
 | `transfer` | `scheme_id`. The amount is that scheme's net change to the balance |
 
-**A scheme** dissolves each predecessor that isn't also one of its successors. A successor is any active parish, so add a new one first. Its plan lists the moves, each affected post `before` and `after` with its `flags` (`no_house`, `no_parish`), the `transfers` (`from`, `to`, `amount`) that pass on each dissolved parish's balance, and any `obstacles`, which stop it from being enacted. Each has an `id` and a `kind`:
+**A scheme** dissolves each predecessor that isn't also one of its successors. A successor is any active parish, so add a new one first. Its plan lists the moves, each affected post `before` and `after` with its `flags` (`no_house`, `no_parish`) and whether it's `occupied`, the `transfers` (`from`, `to`, `amount`) that pass on each dissolved parish's balance, and any `obstacles`, which stop it from being enacted. Each has an `id` and a `kind`:
 
 | Kind | Meaning |
 |-|-|
@@ -80,7 +80,7 @@ Amounts have up to two decimal places. A list has up to 100 `items`, and if ther
 
 A dissolved parish has a **sole heir** if its churches all go to one successor, or if it has none and the scheme has just one successor. The heir gets its unlisted houses and posts, and its shares and balance whole, even if its churches weigh nothing.
 
-**A plan's `fingerprint`** changes whenever anything that the plan shows does. An enactment gets 400 without one. Otherwise its refusals come in this order: 404, and then 409 with `scheme_enacted`, `plan_changed` or `scheme_blocked`. After `plan_changed`, read the plan again. So of two schemes that change the same post, read the second's plan after the first is enacted. A billing or a payment that changes the balance of a parish that's to be dissolved changes the plan too, and so does a rise that changes the stipend of a post that it shows.
+**A plan's `fingerprint`** changes whenever anything that the plan shows does. An enactment gets 400 without one. Otherwise its refusals come in this order: 404, and then 409 with `scheme_enacted`, `plan_changed` or `scheme_blocked`. After `plan_changed`, read the plan again. So of two schemes that change the same post, read the second's plan after the first is enacted. A billing or a payment that changes the balance of a parish that's to be dissolved changes the plan too, and so does a rise that changes the stipend of a post that it shows. So does filling or vacating such a post, but not replacing one holder with another. A scheme that was enacted before plans showed `occupied` keeps its plan and its fingerprint without it, and a draft that was read before then may have to be read again.
 
 ## What's proved, and what isn't
 **Proved of a post's funding:** the check on its contributions passes exactly when each is positive, they add up to the stipend, and no parish appears twice. That the routes make this check is only tested.
@@ -95,7 +95,7 @@ A dissolved parish has a **sole heir** if its churches all go to one successor, 
 - A parish that the scheme doesn't name has exactly the same yearly contributions, provided that the planner is shown none of its churches. Its monthly charges can still change by a cent a post.
 - A dissolved parish's balance passes on in full, unless there's no weight to divide by and no sole heir. It's divided as a share is, to within less than a cent. Only a dissolved parish passes a balance on, none receives one, and no transfer is 0.
 - Each church, house and post goes to the successor that lists it. One that isn't listed stays with a parish that continues. From a dissolved parish, an unlisted house or post goes to the sole heir, and otherwise has no successor. A post with no parish isn't given one.
-- A post keeps its house exactly when both end up in one parish, provided that they start in one. Its `before` is the post as it stood, and its flags say just what it will lack.
+- A post keeps its house exactly when both end up in one parish, provided that they start in one. Its `before` is the post as it stood, `occupied` says whether it has a holder, and its flags say just what it will lack. So filling or vacating one of its posts always changes a plan.
 - The obstacles are exactly those in the table above.
 - A complete scheme has no obstacles, provided that each occupied post starts with a parish. It's complete if all three of these hold:
   - It names only active parishes, and only its predecessors' churches, houses and posts.
@@ -120,6 +120,6 @@ A dissolved parish has a **sole heir** if its churches all go to one successor, 
 - That a scheme takes effect, and a month is billed, whole and once, through races and crashes, and that a billing or a payment comes wholly before an enactment or wholly after.
 - That a rise reaches every post or none, through crashes, and once for each idempotency key, and that a billing, an enactment, a change to a post or another rise comes wholly before it or wholly after.
 - That a distant first month and a rise of more than 10 wait to be confirmed, and that nothing else does.
-- That a fingerprint stays the same while its plan does, even if it was enacted before there were transfers, the order of an enactment's refusals, and that a change which arrives with an enactment either stops it or comes after it.
+- That a fingerprint stays the same while its plan does, even if it was enacted before plans showed transfers or `occupied`, the order of an enactment's refusals, and that a change which arrives with an enactment either stops it or comes after it.
 - The routes' other checks, and the flags in `GET /posts`.
 - Size: test/large_diocese.py bills and reorganizes 1,000 parishes, and raises their stipends, on the built program.

@@ -142,7 +142,7 @@ test "an enactment that's repeated under its idempotency key gets the same plan"
 test "a fingerprint changes with each thing that the plan shows" {
   with_server(() => {
     var seen: List<Text> = [draft_division()]
-    for change in 0..10 {
+    for change in 0..11 {
       match change {
         0 => patch("/churches/{st_mary}", `{"weight":9}`)
         1 => _ = new_church(ashby, weight: 0)
@@ -153,9 +153,10 @@ test "a fingerprint changes with each thing that the plan shows" {
           TestPost { parish: ashby, house: 1, shares: [(ashby, 30_000.01)] }.body(),
         )
         5 => _ = new_post(TestPost { parish: ashby, holder: none })
-        6 => patch("/posts/2", `{"holder":"Bo Park"}`)  // This only adds an obstacle.
+        6 => patch("/posts/2", `{"holder":"Bo Park"}`)
         7 => _ = new_post(TestPost { parish: east, shares: [(ashby, 5)] })
         8 => patch("/posts/3", `{"parish_id":3}`)
+        9 => patch("/posts/{vicar}", `{"holder":null}`)
         else => redraft([TestSuccessor { ..to_east, houses: [1] }, to_west])
       }
 
@@ -223,5 +224,22 @@ test "a division that was enacted before there were balances keeps its fingerpri
     plan = office().get("/schemes/{scheme}/plan")
     expect plan.text_at("fingerprint") == approved and plan.json_at("transfers") == "[]"
     expect balances() == [0, 0, 0] and entries_of(ashby) == []
+  })
+}
+
+// The reply is the one that the last build without `occupied` gave.
+test "a division that was enacted before plans showed `occupied` reads exactly as it did" {
+  approved = "54d624212591fd7155a5381b64de088c46924aabb3d89c86625772dff1217156"
+  saved = `{"obstacles":[],"dissolved":[1],"churches":[{"id":1,"from":1,"to":2},{"id":2,"from":1,"to":3}],"houses":[{"id":1,"from":1,"to":3}],"posts":[{"id":1,"stipend":30000.00,"before":{"parish_id":1,"house_id":1,"contributions":[{"parish_id":1,"amount":20000.00},{"parish_id":4,"amount":10000.00}]},"after":{"parish_id":2,"house_id":null,"contributions":[{"parish_id":2,"amount":13333.33},{"parish_id":3,"amount":6666.67},{"parish_id":4,"amount":10000.00}]},"flags":["no_house"]}],"transfers":[{"from":1,"to":2,"amount":1111.11},{"from":1,"to":3,"amount":555.56}]}`
+  draft = scheme_body([ashby], [to_east, TestSuccessor { ..to_west, houses: [1] }])
+    .replace(`"title":"A pastoral scheme",`, "")
+  insert: Sql = """
+    insert into scheme (title, draft, enacted_at, plan)
+    values ('Division', {draft}::text::jsonb, now(), {saved}::text::jsonb)
+    """
+
+  with_rows([insert], () => {
+    expect office().get("/schemes/{scheme}/plan").body
+      == "\{\"fingerprint\":\"{approved}\",{saved[1..]}"
   })
 }

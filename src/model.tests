@@ -525,6 +525,7 @@ fn expect_plan_is(shown: Reply, model: Model, scheme: ModelScheme, plan: ModelPl
     is_funded = scheme.predecessors.any(parish => post.cents[parish] > 0)
     if not scheme.covers(post.parish) and not is_funded { continue }
     expect shown.int_at("posts.{at}.id") == i + 1
+    expect shown.json_at("posts.{at}.occupied") == "{post.is_occupied}"
     expect shown.json_at("posts.{at}.stipend") == "{Money.units(post.cents.sum())}"
     expect_post_at(shown, "posts.{at}.before", post)
     expect_post_at(shown, "posts.{at}.after", plan.posts[i])

@@ -44,6 +44,7 @@ pub data Standing { parish_id: ParishId?, house_id: HouseId?, contributions: Lis
 // The flags are for what it lacks afterward.
 pub data PostChange {
   id: PostId,
+  occupied: Bool?,  // A plan that was saved before this was shown has none, and keeps its JSON.
   stipend: Amount,
   before: Standing,
   after: Standing,
@@ -80,7 +81,8 @@ pub spec fn PostChange.moves(self, post: Post, draft: Draft, churches: [Church])
 }
 
 pub spec fn PostChange.reports(self, post: Post) -> Bool {
-  @stipend == post.funding.stipend
+  @occupied == post.is_occupied
+    and @stipend == post.funding.stipend
     and @before.parish_id == post.placement.parish_id
     and @before.house_id == post.placement.house_id
     and post.funding.is_listed_in(@before.contributions)
@@ -289,9 +291,13 @@ pub fn Plan.of(draft: Draft, holdings: Holdings) -> Plan {
 // Whoever approves a plan knows which of its posts have a priest, since the same plan can't come
 // from a diocese in which one of them has been filled or vacated.
 pub proof fn plan_tells_occupied_from_vacant(draft: Draft, seen: Holdings, now: Holdings) {
-  claim if Plan.of(draft, seen) == Plan.of(draft, now) {
-    seen.posts.size == now.posts.size
-      and every i, post in now.posts { seen.posts[i].is_occupied == post.is_occupied }
+  claim if Plan.of(draft, seen) returns approved {
+    if Plan.of(draft, now) returns enacted {
+      if approved == enacted {
+        seen.posts.size == now.posts.size
+          and every i, post in now.posts { seen.posts[i].is_occupied == post.is_occupied }
+      }
+    }
   }
 }
 
@@ -311,6 +317,7 @@ fn change_of(succession: Succession, post: Post) -> PostChange {
   placement = placement_after(succession, post)
   PostChange {
     id: post.id,
+    occupied: post.is_occupied,
     stipend: post.funding.stipend,
     before: standing(post.placement, post.funding),
     after: standing(placement, post.funding.redistributed(succession.divisions)),
