@@ -1,0 +1,104 @@
+// What happens to a long write, and to the others, while clerks keep writing. A slow database
+// stands in for a large diocese, which slow/busy_office.py has.
+import tasks
+import server/scenarios { Reply, TestClient, set_peer, wait }
+import ./scenes {
+  TestPost, ashby, bill, colby, divide_ashby, east, enact_with, fingerprint_of, new_church,
+  new_house, new_post, office, outcome, raise_by, scheme_body, set_up_diocese, signed_in,
+  with_server,
+}
+
+with scenarios
+
+type LongWrite = enactment | rise | billing
+
+// None of these changes the plan for Ashby's division, though some change rows that it's made from.
+type Chore =
+  | new_holder_outside
+  | new_holder_inside
+  | new_funding_outside
+  | payment_outside
+  | payment_by_successor
+  | rename_parish
+  | rename_church
+  | add_house
+  | add_draft
+
+// Returns the division's fingerprint. Post 2 is Colby's alone.
+fn set_up() -> Text {
+  set_up_diocese()
+  _ = new_post(TestPost { parish: colby, shares: [(colby, 100)] })
+  fingerprint_of(divide_ashby())
+}
+
+fn new_clerk() -> TestClient {
+  id = office().post("/accounts", `{"name":"Clerk","role":"office"}`).int_at("id")
+  signed_in("clerk{id}", id)
+}
+
+fn LongWrite.send(self, fingerprint: Str) -> Reply {
+  match self {
+    :enactment => enact_with(1, fingerprint)
+    :rise => raise_by(3)
+    :billing => bill("2027-01")
+  }
+}
+
+fn Chore.send(self, clerk: TestClient, turn: Int) -> Reply {
+  (holder, name) = ("\{\"holder\":\"Priest {turn}\"}", "\{\"name\":\"Name {turn}\"}")
+  payment = `{"amount":1,"reference":"Cash"}`
+  match self {
+    :new_holder_outside => clerk.patch("/posts/2", holder)
+    :new_holder_inside => clerk.patch("/posts/1", holder)
+    :new_funding_outside =>
+      clerk.patch("/posts/2", TestPost { parish: colby, shares: [(east, 200)] }.body())
+    :payment_outside => clerk.post("/parishes/{colby}/payments", payment)
+    :payment_by_successor => clerk.post("/parishes/{east}/payments", payment)
+    :rename_parish => clerk.patch("/parishes/{east}", name)
+    :rename_church => clerk.patch("/churches/1", name)
+    :add_house => clerk.post("/houses", `{"parish_id":2,"address":"The Rectory"}`)
+    :add_draft => clerk.post("/schemes", scheme_body([ashby], []))
+  }
+}
+
+fn time_to(send: fn() -> Reply) -> Duration {
+  started = Clock.monotonic()
+  expect outcome(send()) == "ok"
+  Clock.monotonic() - started
+}
+
+test "a long write waits only for the writes ahead of it, and neither it nor they are refused" {
+  set_time_limit(5m)
+  (long, chore) = (each(LongWrite.all), each(Chore.all))
+  var alone = 0s
+  with_server(() => {
+    fingerprint = set_up()
+    set_peer("sql", :slow(300ms))
+    alone = time_to(() => long.send(fingerprint))
+  })
+
+  with_server(() => {
+    (fingerprint, clerks) = (set_up(), [new_clerk(), new_clerk()])
+    set_peer("sql", :slow(300ms))
+    one_chore = time_to(() => chore.send(clerks[0], 0))
+
+    // Both clerks keep at it for longer than the long write is allowed.
+    allowed = alone + one_chore * clerks.size
+    until = Clock.monotonic() + allowed * 2
+    (took, _) = tasks.all(
+      () => {
+        wait(1s)
+        time_to(() => long.send(fingerprint))
+      },
+      () => tasks.map_index(2, i => {
+        var turn = 0
+        while Clock.monotonic() < until {
+          turn += 1
+          expect outcome(chore.send(clerks[i], 2 * turn + i)) == "ok"
+        }
+      }),
+    )
+
+    expect took <= allowed
+  })
+}
