@@ -20,6 +20,7 @@ There are none.
 14. A rise reaches every post or none, and a billing or an enactment comes wholly before it or wholly after.
 15. Once a clerk is removed, no token that they were handed acts for the office. README.md has the exception, for tokens from before this rule.
 16. A scheme never takes a priest's house unless the approved plan showed that post as occupied.
+17. Writes that leave a scheme's plan as it was can't keep it from being enacted.
 
 ## Settled rules
 The spec is silent on these, and the owner has decided them.
@@ -54,7 +55,7 @@ The spec is silent on these, and the owner has decided them.
 - A house serves at most one post, and can't be removed while it does. Only a vacant post can be abolished.
 - A post is flagged whenever it lacks a house or a parish, whether or not a scheme caused that.
 - A treasurer isn't shown a post's stipend or holder. The stipend would give away what another funder pays.
-- One account's writes take turns, and ending its token waits for those that are under way. A read that's under way finishes.
+- Ending a token waits for the writes that are ahead of it. A read that's under way finishes.
 - An amount or a percentage may be sent in quotes, and has the same limits.
 - Parishes may share a name, so a successor can take its predecessor's.
 - A name has at most 200 characters, a weight is at most 1,000,000,000, an amount is at most 10,000,000,000 (but a balance, a transfer, a month's total or a rise's totals may be more), and a request's body is at most 64 KiB.

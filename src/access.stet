@@ -56,25 +56,26 @@ fn find_token(take hash: [u8; 32]) -> auth.LookupResult<Credential> {
   :found(:token(owner.id, hash), Int(owner.role))
 }
 
-data LiveAccount is Row { parish_id: ParishId?, is_writing: Bool }
+data LiveAccount is Row { parish_id: ParishId? }
 
 // Fails if the token has ended. The admin has no account.
 fn live_account(edit tx: Tx, credential: Credential) -> LiveAccount? {
   :token(account_id, hash) = credential else return none
-  account = tx.one<LiveAccount>("""
-    select parish_id, current_setting('transaction_read_only') = 'off' as is_writing
-    from {Accounts.rows()} where id = {account_id} and token_hash = {hash}
+  tx.one<LiveAccount>("""
+    select parish_id from {Accounts.rows()} where id = {account_id} and token_hash = {hash}
     """)
     else fail error.new(401, "sign in to do this")
-
-  // A write holds the account until it commits, so that the token can't end first. The lock isn't
-  // shared, or a stream of overlapping writes could put off the account's removal for ever.
-  if account.is_writing {
-    _ = tx.one<Int>("select id from {Accounts.rows()} where id = {account_id} for update")
-  }
-
-  account
 }
+
+// Each write holds this lock from its admission until it commits, and they get it in the order that
+// they asked, across all copies of the server. So what a handler has read is still true when it's
+// saved, and no token ends while its write is under way.
+const turn: Sql = "hashtext(current_schema() || '.turn')"
+
+// Whether a request waits for its turn. src/main.stet claims that no other kind writes.
+pub fn takes_a_turn(request: http.Request) -> Bool { request.method is not "GET" | "HEAD" }
+
+data Arriving { request: http.Request }
 
 // A member of the stipend office, who may see and change the whole diocese.
 pub check Office { staff: http.Staff<Credential> }
@@ -82,7 +83,12 @@ pub check Office { staff: http.Staff<Credential> }
 pub Office is verbs.Caller<Credential> {
   checks = ["office"]
 
-  fn admit(take by: http.Staff<Credential>, _given: (), edit tx: Tx) -> Office {
+  fn admit(take by: http.Staff<Credential>, given: Arriving, edit tx: Tx) -> Office {
+    // The turn comes first, since a write that's ahead of this one may end its token.
+    if takes_a_turn(given.request) {
+      _ = tx.one<Int>("select 1 from pg_advisory_xact_lock({turn})")
+    }
+
     _ = live_account(edit tx, by.id)
     Office { staff: by }
   }

@@ -61,6 +61,13 @@ fn Chore.send(self, clerk: TestClient, turn: Int) -> Reply {
   }
 }
 
+// Reads that overlap have the server open its connections now, so that no write's time has that in
+// it.
+fn slow_down() {
+  set_peer("sql", :slow(300ms))
+  _ = tasks.map_index(12, _ => office().get("/posts").status())
+}
+
 fn time_to(send: fn() -> Reply) -> Duration {
   started = Clock.monotonic()
   expect outcome(send()) == "ok"
@@ -73,13 +80,13 @@ test "a long write waits only for the writes ahead of it, and neither it nor the
   var alone = 0s
   with_server(() => {
     fingerprint = set_up()
-    set_peer("sql", :slow(300ms))
+    slow_down()
     alone = time_to(() => long.send(fingerprint))
   })
 
   with_server(() => {
     (fingerprint, clerks) = (set_up(), [new_clerk(), new_clerk()])
-    set_peer("sql", :slow(300ms))
+    slow_down()
     one_chore = time_to(() => chore.send(clerks[0], 0))
 
     // Both clerks keep at it for longer than the long write is allowed.

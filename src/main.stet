@@ -39,6 +39,13 @@ fn add_routes(edit router: http.Router<Credential>) {
       or (not route.writes and route.text is "GET /obligations" | "GET /statement" | "GET /healthz")
   }
 
+  // A GET doesn't wait for its turn.
+  claim before http.Router.adds(_, route, _) {
+    if route.writes {
+      not route.text.starts_with("GET") and not route.text.starts_with("HEAD")
+    }
+  }
+
   parishes.add_routes(edit router)
   churches.add_routes(edit router)
   houses.add_routes(edit router)
@@ -68,9 +75,10 @@ pub fn main() {
   // Check the settings first, since a migration can't be undone.
   http_config.validate(host)
 
-  // Transactions behave as if they ran one at a time, across all copies of the server. So what a
-  // handler has checked is still true when it commits.
-  var opened = db.open_from_settings(db.all_serializable())
+  // Writes take turns as their callers are admitted (src/access.stet), and each has to see what was
+  // saved while it waited. A serializable one wouldn't, and short writes could undo a long one at
+  // every try.
+  var opened = db.open_from_settings(db.all_read_committed())
   opened.migrate<database.Migrations>()
 
   // Up to four cores serve requests. They share what's created above, and the database's
