@@ -109,3 +109,42 @@ test "a long write waits only for the writes ahead of it, and neither it nor the
     expect took <= allowed
   })
 }
+
+// There are more of them than the server has connections, and the last waits for over 30 s.
+test "a crowd of writes behind a long one are all saved, and hold up no read" {
+  set_time_limit(120s)
+  long = each(LongWrite.all)
+  with_server(() => {
+    (fingerprint, clerks) = (set_up(), List.filled_by(30, _ => new_clerk().with_timeout(5m)))
+    slow_down()
+    alone = time_to(() => office().get("/posts"))
+    (_, waits, reading) = tasks.all(
+      () => time_to(() => long.send(fingerprint)),
+      () => tasks.map_index(clerks.size, i => {
+        wait(500ms)
+        time_to(() => Chore.new_holder_outside.send(clerks[i], i))
+      }),
+      () => {
+        wait(5s)
+        time_to(() => office().get("/posts"))
+      },
+    )
+
+    expect waits.any(took => took > 30s) and reading <= alone * 2
+  })
+}
+
+test "writes whose bodies are slow to arrive hold up no other" {
+  with_server(() => {
+    (_, clerk) = (set_up(), new_clerk().with_slow_body(20s))
+    (_, took) = tasks.all(
+      () => tasks.map_index(20, i => time_to(() => Chore.rename_parish.send(clerk, i))),
+      () => {
+        wait(1s)
+        time_to(() => raise_by(3))
+      },
+    )
+
+    expect took < 1s
+  })
+}

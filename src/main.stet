@@ -8,6 +8,7 @@ import system
 import server/config
 import server/db { Db }
 import server/http
+import server/slots
 import ./access { Credential, Role }
 import ./accounts
 import ./billings
@@ -22,6 +23,7 @@ import ./reorganization
 import ./rises
 import ./schemes
 import ./statements
+import ./write_queue
 
 // The plan that's carried out was made in the same transaction, and hasn't been touched since.
 claim before reorganization.carry_out(_, _, _, carried) inside db.change {
@@ -70,7 +72,12 @@ pub fn main() {
     fail config.invalid("ADMIN_TOKEN", "it's under 16 bytes, so it could be guessed")
   }
 
-  http_config = http.Config { max_body: 65_536, staff_role: Int(Role.office) }
+  // A write may wait its turn behind an enactment, a rise or a billing, which can take 2 minutes.
+  http_config = http.Config {
+    max_body: write_queue.max_body,
+    time_limit: 3m,
+    staff_role: Int(Role.office),
+  }
 
   // Check the settings first, since a migration can't be undone.
   http_config.validate(host)
@@ -83,16 +90,19 @@ pub fn main() {
 
   // Up to four cores serve requests. They share what's created above, and the database's
   // connections. Each has its own copy of anything that's created inside this call.
-  cores.each(config.core_count(port), _ => {
-    with Db = opened {
-      http.serve(
-        host,
-        port,
-        http_config,
-        request => access.sign_in(request, admin_token),
-        http.json_errors,
-        add_routes,
-      )
-    }
-  })
+  with slots.Slots = slots.SlotTable.new() {
+    cores.each(config.core_count(port), _ => {
+      with Db = opened {
+        http.serve(
+          host,
+          port,
+          http_config,
+          request => access.sign_in(request, admin_token),
+          http.json_errors,
+          add_routes,
+          order: write_queue.WriteQueue {},
+        )
+      }
+    })
+  }
 }
