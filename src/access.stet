@@ -94,6 +94,21 @@ pub Office is verbs.Caller<Credential> {
   }
 }
 
+// The office, recording a payment. These share their turn, so that many can be saved at once, but
+// none overlaps any other kind of write. So the handler has to lock what another payment could
+// change.
+pub check Cashier { pub readonly office: Office }
+
+pub Cashier is verbs.Caller<Credential> {
+  checks = ["office"]
+
+  fn admit(take by: http.Staff<Credential>, _given: (), edit tx: Tx) -> Cashier {
+    _ = tx.one<Int>("select 1 from pg_advisory_xact_lock_shared({turn})")
+    _ = live_account(edit tx, by.id)
+    Cashier { office: Office { staff: by } }
+  }
+}
+
 // Removing a clerk ends only their own account's token, so that's the only office account whose
 // token they may be handed.
 pub fn Office.may_get_token(self, account: AccountId, role: Role) -> Bool {

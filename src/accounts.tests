@@ -2,8 +2,8 @@ import random
 import tasks
 import server/scenarios { TestClient, served_routes, set_peer, wait }
 import ./scenes {
-  TestPost, money_at, new_house, new_parish, new_treasurer, office, set_up_diocese, signed_in,
-  with_server, with_token,
+  TestPost, balances, money_at, overlap, new_house, new_parish, new_treasurer, office,
+  set_up_diocese, signed_in, with_server, with_token,
 }
 
 with scenarios
@@ -154,6 +154,27 @@ test "a clerk's write that's under way is saved before their token ends, or not 
 
     expect (added, count_then) is (201, 1) | (401, 0)
     expect office().get("/posts").int_at("items.size") == count_then
+  })
+}
+
+// A payment takes its turn in a way of its own.
+test "a clerk's payment that's under way is saved before their token ends, or not at all" {
+  set_time_limit(120s)
+  (is_removed, head_start) = (each(true, false), each(-3..5) * 100ms)
+  with_server(() => {
+    (parish, id) = (new_parish("Ashby"), new_clerk())
+    clerk = signed_in("clerk", id)
+    (paid, balance_then) = overlap(
+      head_start,
+      () => "{clerk.post("/parishes/{parish}/payments", `{"amount":1,"reference":"Cash"}`).status()}",
+      () => {
+        end_token(id, is_removed)
+        "{balances()[0]}"
+      },
+    )
+
+    expect (paid, balance_then) is ("201", "-1.00") | ("401", "0.00")
+    expect "{balances()[0]}" == balance_then
   })
 }
 

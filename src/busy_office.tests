@@ -3,9 +3,9 @@
 import tasks
 import server/scenarios { Reply, TestClient, set_peer, wait }
 import ./scenes {
-  TestPost, ashby, bill, colby, divide_ashby, east, enact_with, fingerprint_of, new_church,
-  new_house, new_post, office, outcome, raise_by, scheme_body, set_up_diocese, signed_in,
-  with_server,
+  TestPost, ashby, balances, bill, colby, divide_ashby, east, enact_with, fingerprint_of,
+  new_church, new_house, new_post, office, outcome, raise_by, scheme_body, set_up_diocese,
+  signed_in, with_server,
 }
 
 with scenarios
@@ -131,6 +131,22 @@ test "a crowd of writes behind a long one are all saved, and hold up no read" {
     )
 
     expect waits.any(took => took > 30s) and reading <= alone * 2
+  })
+}
+
+test "payments from different parishes don't wait for each other, and one parish's all count" {
+  set_time_limit(120s)
+  with_server(() => {
+    (_, clerks) = (set_up(), List.filled_by(4, _ => new_clerk()))
+    slow_down()
+    pay = `{"amount":1,"reference":"Cash"}`
+    alone = time_to(() => clerks[0].post("/parishes/{ashby}/payments", pay))
+    times =
+      tasks.map_index(4, i => time_to(() => clerks[i].post("/parishes/{i + 1}/payments", pay)))
+    expect times.all(took => took < alone * 2)
+
+    _ = tasks.map_index(4, i => time_to(() => clerks[i].post("/parishes/{colby}/payments", pay)))
+    expect balances() == [-2, -1, -1, -5]
   })
 }
 

@@ -38,8 +38,8 @@ data NumberedEntry is Row { parish_id: ParishId, number: Int, entry: Entry }
 data LastNumber is Row { parish_id: ParishId, number: Int }
 
 // Adds each entry to the end of its parish's statement. Each parish's entries are numbered apart,
-// so that a page's cursor tells a treasurer nothing of other parishes. Writes take turns, so no
-// entry turns up behind one that has already been read.
+// so that a page's cursor tells a treasurer nothing of other parishes. One parish's writes take
+// turns, so no entry turns up behind one that has already been read.
 pub fn record(office: Office, edit tx: Tx, take entries: List<(ParishId, Entry)>) {
   parish_ids = Set.of(entries.map(each => each.0)).keys()
   last_numbers = tx.all<LastNumber>("""
