@@ -55,7 +55,7 @@ The spec is silent on these, and the owner has decided them.
 - A house serves at most one post, and can't be removed while it does. Only a vacant post can be abolished.
 - A post is flagged whenever it lacks a house or a parish, whether or not a scheme caused that.
 - A treasurer isn't shown a post's stipend or holder. The stipend would give away what another funder pays.
-- A write gives up, with 503, after 3 minutes, and an enactment, a rise or a billing after 2. That includes its wait for the writes ahead of it.
+- A request gives up after 3 minutes, and a plan, an enactment, a rise or a billing after 2. A wait for the writes ahead of it can count toward that.
 - Ending a token waits for the writes that are ahead of it. A read that's under way finishes.
 - An amount or a percentage may be sent in quotes, and has the same limits.
 - Parishes may share a name, so a successor can take its predecessor's.

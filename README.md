@@ -53,7 +53,9 @@ Callers send a bearer token. ADMIN_TOKEN signs in as the office, which makes eve
 | `POST`, `GET /accounts`; `DELETE /accounts/:id` | `name`, `role` (`office` or `treasurer`), a treasurer's `parish_id` |
 | `POST /accounts/:id/token` | It returns a new token, and ends the last one. See below for who may ask |
 
-Amounts have up to two decimal places. A list has up to 100 `items`, and if there are more, a `next` to pass as `?after=`. A write that's repeated with the same `Idempotency-Key` header within a day isn't done twice, except that `POST /accounts/:id/token` makes a new token each time. A refusal has an `error`, and a `code` if a rule refused it. `GET /healthz` needs no token.
+Amounts have up to two decimal places. A list has up to 100 `items`, and if there are more, a `next` to pass as `?after=`. A write that's repeated with the same `Idempotency-Key` header within a day isn't done twice, except that `POST /accounts/:id/token` makes a new token each time. A key covers only one account's repeats, so if two clerks send the same write under one key, it's done twice. An edit saves the fields that it's sent, even stale ones, so send only those that change. A refusal has an `error`, and a `code` if a rule refused it. `GET /healthz` needs no token.
+
+**Writes take turns,** across all copies of the server, though different parishes' payments can go together. So an enactment, a rise or a billing takes about as long in a busy office as it does alone, and other writes wait for it. Reads don't wait. Builds from before this rule don't take turns, so stop them all before you start this one.
 
 **A token** for an office account is given only to the admin, or to the clerk who's replacing their own. Any other clerk gets 403, and the account's token keeps working. Every clerk may add and remove accounts, and get a treasurer's token. A treasurer's token lasts until it's replaced or its account is removed, whoever asked for it. So does any token that was handed out before this rule, and whoever has one can renew it, so after upgrading, the admin should replace each office account's token.
 
@@ -68,6 +70,8 @@ Amounts have up to two decimal places. A list has up to 100 `items`, and if ther
 | `charge` | `month`, `post_id`, and the post's `title` when it was billed |
 | `payment` | `reference`. A dissolved parish can't pay, and gets 409 `parish_dissolved` |
 | `transfer` | `scheme_id`. The amount is that scheme's net change to the balance |
+
+A dissolved parish's payment is corrected on its successors' statements, by recording each one's part of the correction as a payment.
 
 **A scheme** dissolves each predecessor that isn't also one of its successors. A successor is any active parish, so add a new one first. Its plan lists the moves, each affected post `before` and `after` with its `flags` (`no_house`, `no_parish`) and whether it's `occupied`, the `transfers` (`from`, `to`, `amount`) that pass on each dissolved parish's balance, and any `obstacles`, which stop it from being enacted. Each has an `id` and a `kind`:
 
@@ -121,5 +125,6 @@ A dissolved parish has a **sole heir** if its churches all go to one successor, 
 - That a rise reaches every post or none, through crashes, and once for each idempotency key, and that a billing, an enactment, a change to a post or another rise comes wholly before it or wholly after.
 - That a distant first month and a rise of more than 10 wait to be confirmed, and that nothing else does.
 - That a fingerprint stays the same while its plan does, even if it was enacted before plans showed transfers or `occupied`, the order of an enactment's refusals, and that a change which arrives with an enactment either stops it or comes after it.
+- That other writes don't stop an enactment, a rise or a billing, aren't refused while they wait, and hold up no read. Each of the three is tried among nine kinds of write that leave a plan as it was, and ahead of a crowd of 30.
 - The routes' other checks, and the flags in `GET /posts`.
-- Size: test/large_diocese.py bills and reorganizes 1,000 parishes, and raises their stipends, on the built program.
+- Size: test/large_diocese.py bills and reorganizes 1,000 parishes, and raises their stipends, on the built program. slow/busy_office.py times an enactment, a rise and a billing of 101,000 contributions while clerks edit or pay. It's run by hand, as its first lines say.
