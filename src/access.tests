@@ -3,8 +3,8 @@ import server/request_search
 import server/scenarios
 import server/test_db
 import ./scenes {
-  TestPost, TestSuccessor, bill, enact_scheme, new_scheme, new_church, new_house, new_parish,
-  new_post, new_treasurer, office, pay, raise_by, scheme_body, with_server,
+  TestPost, TestSuccessor, bill, enact_scheme, new_church, new_clerk_account, new_house, new_parish,
+  new_post, new_scheme, new_treasurer, office, pay, raise_by, scheme_body, with_server,
 }
 
 with scenarios
@@ -26,7 +26,7 @@ fn set_up_parish(name: Str) -> Customer {
   ]
   _ = office().put("/schemes/{new_scheme([parish], [])}", scheme_body([parish], successors))
 
-  _ = office().post("/accounts", `{"name":"Clerk","role":"office"}`)
+  _ = new_clerk_account()
   treasurer = new_treasurer(name, parish)
   _ = treasurer.get("/obligations?after={treasurer.get("/obligations?limit=1").text_at("next")}")
   for _ in 0..2 { expect pay(parish, 25, "Paid by {name}").status() == 201 }

@@ -2,19 +2,15 @@ import random
 import tasks
 import server/scenarios { TestClient, served_routes, set_peer, wait }
 import ./scenes {
-  TestPost, balances, money_at, overlap, new_house, new_parish, new_treasurer, office,
-  set_up_diocese, signed_in, with_server, with_token,
+  TestPost, balances, money_at, new_clerk_account, new_house, new_parish, new_treasurer, office,
+  overlap, set_up_diocese, signed_in, with_server, with_token,
 }
 
 with scenarios
 
-fn new_clerk() -> Int {
-  office().post("/accounts", `{"name":"Clerk","role":"office"}`).int_at("id")
-}
-
 test "a token works until it's replaced, or its account is removed" {
   with_server(() => {
-    id = new_clerk()
+    id = new_clerk_account()
     first = signed_in("clerk", id)
     expect first.get("/parishes").status() == 200
 
@@ -44,7 +40,7 @@ test "a treasurer needs a real parish, and can't act as the office" {
 
 test "only the admin gets a token for another's office account" {
   with_server(() => {
-    (ann_id, bo_id) = (new_clerk(), new_clerk())
+    (ann_id, bo_id) = (new_clerk_account(), new_clerk_account())
     (ann, bo) = (signed_in("ann", ann_id), signed_in("bo", bo_id))
     spare = ann.post("/accounts", `{"name":"Spare","role":"office"}`)
     expect spare.status() == 201
@@ -60,7 +56,7 @@ test "only the admin gets a token for another's office account" {
 test "a clerk's own tokens end with their account, and one that they got for a treasurer doesn't" {
   with_server(() => {
     set_up_diocese()
-    id = new_clerk()
+    id = new_clerk_account()
     first = signed_in("clerk", id)
     replaced = first.post("/accounts/{id}/token", "")
     second = with_token("clerk", replaced.text_at("token"))
@@ -77,7 +73,7 @@ test "a clerk's own tokens end with their account, and one that they got for a t
 
 test "a clerk who's removed during a request can't take over a colleague's account with it" {
   with_server(() => {
-    (ann_id, bo_id) = (new_clerk(), new_clerk())
+    (ann_id, bo_id) = (new_clerk_account(), new_clerk_account())
     (ann, bo) = (signed_in("ann", ann_id), signed_in("bo", bo_id))
     (taken, removed) = tasks.all(
       () => ann.with_slow_body(1s).post("/accounts/{bo_id}/token", "\{}"),
@@ -114,7 +110,7 @@ test "every route refuses a token that ended while the request was arriving" {
       id = if pattern is "/obligations" | "/statement" {
         office().post("/accounts", treasurer).int_at("id")
       } else {
-        new_clerk()
+        new_clerk_account()
       }
 
       leaver = signed_in("leaver", id).with_slow_body(1s)
@@ -137,7 +133,7 @@ test "a clerk's write that's under way is saved before their token ends, or not 
   set_time_limit(120s)
   (is_removed, head_start) = (each(true, false), each(0s, 200ms, 400ms))
   with_server(() => {
-    (parish, id) = (new_parish("Ashby"), new_clerk())
+    (parish, id) = (new_parish("Ashby"), new_clerk_account())
     clerk = signed_in("clerk", id)
     post = TestPost { parish, house: new_house(parish), shares: [(parish, 100)] }
 
@@ -162,7 +158,7 @@ test "a clerk's payment that's under way is saved before their token ends, or no
   set_time_limit(120s)
   (is_removed, head_start) = (each(true, false), each(-3..5) * 100ms)
   with_server(() => {
-    (parish, id) = (new_parish("Ashby"), new_clerk())
+    (parish, id) = (new_parish("Ashby"), new_clerk_account())
     clerk = signed_in("clerk", id)
     (paid, balance_then) = overlap(
       head_start,
@@ -181,7 +177,7 @@ test "a clerk's payment that's under way is saved before their token ends, or no
 test "of two clerks who remove each other at once, just one stays" {
   set_time_limit(120s)
   with_server(() => {
-    ids = [new_clerk(), new_clerk()]
+    ids = [new_clerk_account(), new_clerk_account()]
     clerks = [signed_in("ann", ids[0]), signed_in("bo", ids[1])]
     statuses = simulate(only: [], () => {
       tasks.map_index(2, i => clerks[i].delete("/accounts/{ids[1 - i]}").status())
@@ -204,7 +200,7 @@ test "whatever the clerks ask for, none acts for the office once they're removed
   var rng = random.new(each(0..12))
   with_server(() => {
     _ = new_parish("Ashby")
-    ids = List.filled_by(3, _ => new_clerk())
+    ids = List.filled_by(3, _ => new_clerk_account())
     var handed = ids.map(id => Handed { to: id, client: signed_in("clerk", id) })
     var last_id = ids.size
     for _ in 0..25 {

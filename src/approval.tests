@@ -1,9 +1,9 @@
 import sql
-import server/scenarios { Reply, kill, start }
+import server/scenarios { kill, start }
 import ./scenes {
-  TestPost, TestSuccessor, approval_body, balances, entries_of, with_old_rows, enact_with,
-  fingerprint_of, new_church, new_house, new_parish, new_post, new_scheme, office, scheme_body,
-  set_up_diocese, signed_in, with_rows, with_server,
+  TestPost, TestSuccessor, approval_body, balances, enact_with, entries_of, fingerprint_of,
+  new_church, new_clerk, new_house, new_parish, new_post, new_scheme, office, outcome, scheme_body,
+  set_up_diocese, with_old_rows, with_rows, with_server,
 }
 
 with scenarios
@@ -37,11 +37,6 @@ fn funders() -> Text { office().get("/posts/{vicar}").json_at("contributions") }
 
 const evenly: Str = `[{"parish_id":2,"amount":15000.00},{"parish_id":3,"amount":15000.00}]`
 
-fn conflict(reply: Reply) -> Text {
-  expect reply.status() == 409
-  reply.text_at("code")
-}
-
 test "a scheme is enacted by its plan's fingerprint, which it then keeps" {
   with_server(() => {
     approved = draft_division()
@@ -52,7 +47,7 @@ test "a scheme is enacted by its plan's fingerprint, which it then keeps" {
     patch("/churches/{st_mary}", `{"weight":9}`)
     expect fingerprint_of(scheme) == approved
     for again in [approved, "x"] {
-      expect conflict(enact_with(scheme, again)) == "scheme_enacted"
+      expect outcome(enact_with(scheme, again)) == "scheme_enacted"
     }
   })
 }
@@ -62,7 +57,7 @@ test "a changed weight stops an enactment until the plan is read again" {
     stale = draft_division()
     patch("/churches/{st_mary}", `{"weight":9}`)
     refusal = enact_with(scheme, stale)
-    expect conflict(refusal) == "plan_changed"
+    expect outcome(refusal) == "plan_changed"
     expect office().get("/parishes/{ashby}").json_at("dissolved_by") == "null"
     expect funders() == `[{"parish_id":1,"amount":30000.00}]`
 
@@ -86,7 +81,7 @@ test "a scheme doesn't take the house of a priest who arrived after its plan was
   with_server(() => {
     vacant = office().get("/schemes/{draft_parting()}/plan")
     patch("/posts/{vicar}", `{"holder":"Ann Lee"}`)
-    expect conflict(enact_with(scheme, vacant.text_at("fingerprint"))) == "plan_changed"
+    expect outcome(enact_with(scheme, vacant.text_at("fingerprint"))) == "plan_changed"
     expect office().get("/posts/{vicar}").int_at("house_id") == 1
     expect vacant.json_at("posts.0.occupied") == "false"
     expect vacant.json_at("posts.0.flags") == `["no_house"]`
@@ -105,7 +100,7 @@ test "a redraft stops an enactment until the draft is put back" {
   with_server(() => {
     approved = draft_division()
     redraft([TestSuccessor { ..to_east, churches: [st_mary, st_john] }])
-    expect conflict(enact_with(scheme, approved)) == "plan_changed"
+    expect outcome(enact_with(scheme, approved)) == "plan_changed"
 
     redraft([to_east, to_west])
     expect enact_with(scheme, approved).status() == 200
@@ -122,12 +117,12 @@ test "an enactment needs a text, and a changed plan is refused before a blocked 
 
     expect enact_with(scheme + 1, stale).status() == 404
     for wrong in ["", stale.first_bytes(10), stale.repeat(2)] {
-      expect conflict(enact_with(scheme, wrong)) == "plan_changed"
+      expect outcome(enact_with(scheme, wrong)) == "plan_changed"
     }
 
     redraft([to_east, TestSuccessor { parish_id: west }])
-    expect conflict(enact_with(scheme, stale)) == "plan_changed"
-    expect conflict(enact_with(scheme, fingerprint_of(scheme))) == "scheme_blocked"
+    expect outcome(enact_with(scheme, stale)) == "plan_changed"
+    expect outcome(enact_with(scheme, fingerprint_of(scheme))) == "scheme_blocked"
   })
 }
 
@@ -178,8 +173,7 @@ test "a fingerprint stays while the plan does, for every clerk and after a resta
     kill()
     start([])
 
-    account = office().post("/accounts", `{"name":"Clerk","role":"office"}`).int_at("id")
-    clerk = signed_in("clerk", account)
+    clerk = new_clerk()
     expect clerk.get("/schemes/{scheme}/plan").text_at("fingerprint") == first
     expect clerk.post("/schemes/{scheme}/enact", approval_body(first)).status() == 200
     expect funders() == evenly

@@ -1,9 +1,9 @@
 import tasks
 import server/scenarios { Reply }
 import ./scenes {
-  TestPost, ashby, balances, bill, bill_confirmed, colby, confirmed, outcome, divide_ashby, east,
-  enact_scheme, entries_in, entries_of, money_at, month_body, new_post, new_treasurer, office, pay,
-  set_date, set_up_diocese, signed_in, transfers_of, west, with_server,
+  TestPost, ashby, balances, bill, colby, divide_ashby, east, enact_scheme, entries_in, entries_of,
+  money_at, month_body, new_clerk, new_post, new_treasurer, office, outcome, pay, set_date,
+  set_up_diocese, transfers_of, west, with_server,
 }
 
 with scenarios
@@ -18,10 +18,6 @@ fn expect_billed(month: Str, total: Money) {
 
 fn charge(amount: Money, month: Str, title: Str = "Vicar", post: Int = 1) -> Text {
   "\{\"kind\":\"charge\",\"amount\":{amount},\"month\":\"{month}\",\"post_id\":{post},\"title\":\"{title}\"}"
-}
-
-fn is_wrong_month(reply: Reply) -> Bool {
-  reply.status() == 409 and reply.text_at("code") == "wrong_month"
 }
 
 test "twelve months charge each funder its contribution" {
@@ -39,7 +35,7 @@ test "twelve months charge each funder its contribution" {
 test "odd cents go by the calendar, whichever month is billed first" {
   with_server(() => {
     set_up_diocese(from_ashby: 100.07, from_colby: 100)
-    for month in ["2027-11", "2027-12", "2028-01"] { _ = bill_confirmed(month) }
+    for month in ["2027-11", "2027-12", "2028-01"] { _ = bill(month, confirm: true) }
     expect entries_of(ashby)
       == [charge(8.34, "2027-11"), charge(8.33, "2027-12"), charge(8.34, "2028-01")]
     expect entries_of(colby)
@@ -64,7 +60,10 @@ test "only the next month can be billed, and by just one of two clerks" {
   with_server(() => {
     set_up_diocese()
     expect_billed("2027-01", 2_500)
-    for month in ["2027-01", "2027-03", "2026-12", "2028-02"] { expect is_wrong_month(bill(month)) }
+    for month in ["2027-01", "2027-03", "2026-12", "2028-02"] {
+      expect outcome(bill(month)) == "wrong_month"
+    }
+
     for month in [
       "2027-13", "2027-2", "1999-12", "3000-01", "2027-00", "2027-02-01", " 2027-02", "",
     ] {
@@ -75,15 +74,13 @@ test "only the next month can be billed, and by just one of two clerks" {
       expect office().post("/billings", body).status() == 400
     }
 
-    clerks = ["ann", "bo"].map(name => {
-      signed_in(name, office().post("/accounts", `{"name":"Clerk","role":"office"}`).int_at("id"))
-    })
-
+    clerks = [new_clerk(), new_clerk()]
     replies = simulate(only: [], () => {
       tasks.map_index(2, i => clerks[i].post("/billings", month_body("2027-02")))
     })
 
-    expect replies.count(reply => reply.status() == 201) == 1 and replies.count(is_wrong_month) == 1
+    expect replies.count(reply => reply.status() == 201) == 1
+    expect replies.map(outcome).sorted() == ["ok", "wrong_month"]
     expect office().get("/billings").json_at("items")
       == `[{"month":"2027-01","total":2500.00},{"month":"2027-02","total":2500.00}]`
     expect balances() == [3_333.34, 0, 0, 1_666.66]
@@ -106,16 +103,16 @@ test "a mistyped first month isn't billed, and the right one then is" {
 test "a distant first month is billed once it's confirmed, and later months need no confirming" {
   with_server(() => {
     set_up_diocese()
-    for body in [month_body("1999-12"), confirmed(month_body("1999-12"))] {
+    for body in [month_body("1999-12"), month_body("1999-12", confirm: true)] {
       expect office().post("/billings", body).status() == 400
     }
 
     expect outcome(office().post("/billings", `{"month":"2025-04","confirm":false}`))
       == "confirm_needed"
-    expect bill_confirmed("2025-04").status() == 201
+    expect bill("2025-04", confirm: true).status() == 201
     expect_billed("2025-05", 2_500)
-    expect is_wrong_month(bill("2027-01")) and is_wrong_month(bill_confirmed("2027-01"))
-    expect bill_confirmed("2025-06").status() == 201
+    for confirm in [false, true] { expect outcome(bill("2027-01", confirm)) == "wrong_month" }
+    expect bill("2025-06", confirm: true).status() == 201
   })
 }
 
@@ -149,8 +146,9 @@ test "of two first months that are billed at once, just one counts" {
   set_time_limit(120s)
   with_server(() => {
     months = ["2000-01", "2999-12"]
-    replies = simulate(only: [], () => tasks.map_index(2, i => bill_confirmed(months[i])))
-    expect replies.count(reply => reply.status() == 201) == 1 and replies.count(is_wrong_month) == 1
+    replies = simulate(only: [], () => tasks.map_index(2, i => bill(months[i], confirm: true)))
+    expect replies.count(reply => reply.status() == 201) == 1
+    expect replies.map(outcome).sorted() == ["ok", "wrong_month"]
     expect office().get("/billings").int_at("items.size") == 1
   })
 }
@@ -158,7 +156,7 @@ test "of two first months that are billed at once, just one counts" {
 test "any month from 2000-01 to 2999-12 can be the first, and its billing can be repeated under a key" {
   month = each("2000-01", "2999-12")
   with_server(() => {
-    (body, clerk) = (confirmed(month_body(month)), office().with_header("idempotency-key", "k"))
+    (body, clerk) = (month_body(month, confirm: true), office().with_header("idempotency-key", "k"))
     first = clerk.post("/billings", body)
     expect first.status() == 201 and clerk.post("/billings", body).body == first.body
     expect office().get("/billings").json_at("items") == "[{first.body}]"

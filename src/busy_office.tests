@@ -3,9 +3,8 @@
 import tasks
 import server/scenarios { Reply, TestClient, set_peer, wait }
 import ./scenes {
-  TestPost, ashby, balances, bill, colby, divide_ashby, east, enact_with, fingerprint_of,
-  new_church, new_house, new_post, office, outcome, raise_by, scheme_body, set_up_diocese,
-  signed_in, with_server,
+  TestPost, ashby, balances, bill, colby, divide_ashby, east, enact_with, fingerprint_of, new_clerk,
+  new_post, office, outcome, pay, raise_by, scheme_body, set_up_diocese, with_server,
 }
 
 with scenarios
@@ -29,11 +28,6 @@ fn set_up() -> Text {
   set_up_diocese()
   _ = new_post(TestPost { parish: colby, shares: [(colby, 100)] })
   fingerprint_of(divide_ashby())
-}
-
-fn new_clerk() -> TestClient {
-  id = office().post("/accounts", `{"name":"Clerk","role":"office"}`).int_at("id")
-  signed_in("clerk{id}", id)
 }
 
 fn LongWrite.send(self, fingerprint: Str) -> Reply {

@@ -3,8 +3,8 @@ import sql
 import server/scenarios
 import server/test_db
 import ./scenes {
-  TestPost, TestSuccessor, bill_confirmed, enact_scheme, new_church, new_house, new_parish,
-  new_post, new_scheme, new_treasurer, pay, with_server,
+  TestPost, TestSuccessor, bill, enact_scheme, new_church, new_house, new_parish, new_post,
+  new_scheme, new_treasurer, pay, with_server,
 }
 
 with scenarios
@@ -165,7 +165,7 @@ test "the database keeps each month billed whole, once and in its turn" {
   with_server(() => {
     ashby = new_parish("Ashby")
     _ = new_post(TestPost { parish: ashby, shares: [(ashby, 12)] })
-    expect bill_confirmed("2027-12").status() == 201
+    expect bill("2027-12", confirm: true).status() == 201
 
     add: Sql = "insert into entry (parish_id, number, kind, amount, month, post_id, title)"
     expect refused_by("{add} values (1, 2, 'charge', 1, '2027-12', 2, 'Curate')")

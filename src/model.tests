@@ -6,9 +6,9 @@ import server/scenarios { Reply, TestClient }
 import ./funding { Money, Percent }
 import ./plan { ObstacleKind }
 import ./scenes {
-  TestPost, TestSuccessor, balances, bill, bill_confirmed, outcome, enact_with, entries_in,
-  money_at, pay, transfers_of, new_church, new_house, new_parish, new_post, new_scheme,
-  new_treasurer, office, raise_by, raise_confirmed, with_server,
+  TestPost, TestSuccessor, balances, bill, enact_with, entries_in, money_at, new_church, new_house,
+  new_parish, new_post, new_scheme, new_treasurer, obstacles_in, office, outcome, pay, raise_by,
+  with_server,
 }
 
 with scenarios
@@ -509,10 +509,7 @@ fn moves_json(scheme: ModelScheme, from: [Int], to: [Int?]) -> Text {
 }
 
 fn expect_plan_is(shown: Reply, model: Model, scheme: ModelScheme, plan: ModelPlan) {
-  obstacles = List.filled_by(shown.int_at("obstacles.size"), i => {
-    (shown.text_at("obstacles.{i}.kind"), shown.int_at("obstacles.{i}.id") - 1)
-  })
-
+  obstacles = obstacles_in(shown).map(((kind, id)) => (copy kind, id - 1))
   expect obstacles.sorted() == plan.obstacles.sorted()
   expect shown.json_at("dissolved") == json.encode(plan.dissolved.map(parish => parish + 1))
   expect shown.json_at("churches")
@@ -585,7 +582,7 @@ fn make_rise(percent: Percent) -> Reply {
   unconfirmed = raise_by(percent)
   if percent <= 10 { return unconfirmed }
   expect outcome(unconfirmed) == "confirm_needed"
-  raise_confirmed(percent)
+  raise_by(percent, confirm: true)
 }
 
 // Returns all that was billed.
@@ -602,7 +599,7 @@ fn expect_server_follows_model(first: Model, turns: [Turn]) -> Money {
       var billing = bill(month_text(month))
       if month == first.month and month > 1 {
         expect outcome(billing) == "confirm_needed"
-        billing = bill_confirmed(month_text(month))
+        billing = bill(month_text(month), confirm: true)
       }
 
       billed += money_at(billing, "total")

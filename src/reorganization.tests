@@ -2,7 +2,7 @@ import server/scenarios
 import ./funding { Money }
 import ./scenes {
   TestPost, TestSuccessor, enact_scheme, new_church, new_house, new_parish, new_post, new_scheme,
-  new_treasurer, office, scheme_body, with_server,
+  new_treasurer, obstacles_of, office, scheme_body, with_server,
 }
 
 with scenarios
@@ -117,13 +117,11 @@ fn expect_post_and_house_in(parish: Int, funders: Str) {
   expect office().get("/houses").int_at("items.0.parish_id") == parish
 }
 
-fn obstacles_of(id: Int) -> List<Text> {
-  plan = office().get("/schemes/{id}/plan")
-  List.filled_by(plan.int_at("obstacles.size"), i => plan.text_at("obstacles.{i}.kind"))
-}
-
-const without_an_heir: List<Text> = [
-  "house_without_successor", "post_without_successor", "parish_without_weight",
+// Barton's house, its post and its share have nowhere to go.
+const without_an_heir: List<(Text, Int)> = [
+  ("house_without_successor", 1),
+  ("post_without_successor", 1),
+  ("parish_without_weight", 1),
 ]
 
 test "the only successor of a parish with no churches takes its house, its posts and its shares" {
@@ -161,7 +159,7 @@ test "a parish whose churches weigh nothing has a sole heir only if one successo
 
     one_unlisted = new_scheme([barton], [copy one_each[0]])
     expect obstacles_of(one_unlisted)
-      == List.filled(1, Text("church_without_successor")) + without_an_heir
+      == List.filled(1, (Text("church_without_successor"), churches[1])) + without_an_heir
 
     id = new_scheme(
       [barton],

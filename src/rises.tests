@@ -1,9 +1,9 @@
 import tasks
 import server/scenarios { Reply }
 import ./scenes {
-  TestPost, ashby, balances, bill, colby, confirmed, divide_ashby, east, enact_scheme, enact_with,
-  fingerprint_of, money_at, new_house, new_post, new_treasurer, office, outcome, overlap, raise_by,
-  raise_confirmed, rise_body, set_up_diocese, signed_in, west, with_server,
+  TestPost, ashby, balances, bill, colby, divide_ashby, east, enact_scheme, enact_with,
+  fingerprint_of, funders_of, money_at, new_clerk, new_house, new_post, new_treasurer, office,
+  outcome, overlap, raise_by, rise_body, set_up_diocese, west, with_server,
 }
 
 with scenarios
@@ -16,13 +16,6 @@ fn totals(reply: Reply) -> (Money, Money) {
 }
 
 fn stipend_of(post: Int) -> Money { money_at(office().get("/posts/{post}"), "stipend") }
-
-fn funders_of(post: Int) -> List<(Int, Money)> {
-  shown = office().get("/posts/{post}")
-  List.filled_by(shown.int_at("contributions.size"), i => {
-    (shown.int_at("contributions.{i}.parish_id"), money_at(shown, "contributions.{i}.amount"))
-  })
-}
 
 fn funded_by_colby(stipend: Money) -> Int {
   new_post(TestPost { parish: colby, holder: none, shares: [(colby, stipend)] })
@@ -55,7 +48,7 @@ test "a rise changes nothing else about a post, even one that has no parish" {
     _ = new_post(TestPost { parish: east, house: new_house(east), shares: [(west, 700)] })
     _ = new_post(TestPost { parish: none, holder: none, shares: [(east, 700)] })
     before = office().get("/posts").body
-    expect totals(raise_confirmed(100)) == (31_400, 62_800)
+    expect totals(raise_by(100, confirm: true)) == (31_400, 62_800)
     expect office().get("/posts").body
       == before
         .replace(":30000.00", ":60000.00")
@@ -117,12 +110,12 @@ test "a rise is the office's alone, and from 0.01 to 100 percent" {
     expect new_treasurer("tess", ashby).post("/rises", rise_body(3)).status() == 403
     expect stipend_of(vicar) == 30_000
 
-    expect raise_confirmed(100).status() == 200 and stipend_of(vicar) == 60_000
+    expect raise_by(100, confirm: true).status() == 200 and stipend_of(vicar) == 60_000
     expect raise_by(0.01).status() == 200 and stipend_of(vicar) == 60_006
     expect totals(office().post("/rises", `{"percent": 2.5}`)) == (60_006, 61_506.15)
 
     // Like an amount, it may be in quotes.
-    expect totals(office().post("/rises", confirmed(`{"percent": "100"}`)))
+    expect totals(office().post("/rises", `{"percent": "100", "confirm": true}`))
       == (61_506.15, 123_012.30)
   })
 }
@@ -132,10 +125,10 @@ test "one stipend that would pass the limit stops the whole rise, but the totals
     set_up_diocese()
     dean = funded_by_colby(8_000_000_000)
     before = office().get("/posts").body
-    expect outcome(raise_confirmed(25.01)) == "stipend_too_large"
+    expect outcome(raise_by(25.01, confirm: true)) == "stipend_too_large"
     expect stipend_of(vicar) == 30_000 and office().get("/posts").body == before
 
-    expect totals(raise_confirmed(25)) == (8_000_030_000, 10_000_037_500)
+    expect totals(raise_by(25, confirm: true)) == (8_000_030_000, 10_000_037_500)
     expect stipend_of(dean) == 10_000_000_000
   })
 }
@@ -152,12 +145,12 @@ test "a rise of more than 10 waits to be confirmed, after a 400 and before the l
 
     expect stipend_of(vicar) == 30_000
     expect totals(raise_by(10)) == (30_000, 33_000)
-    expect totals(raise_confirmed(25)) == (33_000, 41_250)
+    expect totals(raise_by(25, confirm: true)) == (33_000, 41_250)
     expect funders_of(vicar) == [(ashby, 27_500), (colby, 13_750)]
 
     _ = funded_by_colby(9_000_000_000)
     expect outcome(raise_by(25)) == "confirm_needed"
-    expect outcome(raise_confirmed(25)) == "stipend_too_large"
+    expect outcome(raise_by(25, confirm: true)) == "stipend_too_large"
   })
 }
 
@@ -173,7 +166,7 @@ test "no stipend goes up by more than a tenth unconfirmed, and no smaller rise i
 
     if unconfirmed != "ok" {
       expect unconfirmed == "confirm_needed" and office().get("/posts").body == before
-      expect raise_confirmed(percent).status() == 200 and stipend_of(vicar) > 33_000
+      expect raise_by(percent, confirm: true).status() == 200 and stipend_of(vicar) > 33_000
     }
   })
 }
@@ -202,10 +195,7 @@ test "of two clerks' rises that arrive together, the second builds on the first"
   set_time_limit(120s)
   with_server(() => {
     set_up_diocese()
-    clerks = ["ann", "bo"].map(name => {
-      signed_in(name, office().post("/accounts", `{"name":"Clerk","role":"office"}`).int_at("id"))
-    })
-
+    clerks = [new_clerk(), new_clerk()]
     replies =
       simulate(only: [], () => tasks.map_index(2, i => clerks[i].post("/rises", rise_body(10))))
     expect replies.map(totals).sorted() == [(30_000, 33_000), (33_000, 36_300)]

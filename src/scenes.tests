@@ -53,6 +53,15 @@ pub fn signed_in(name: Str, account: Int) -> TestClient {
   with_token(name, office().post("/accounts/{account}/token", "").text_at("token"))
 }
 
+pub fn new_clerk_account() -> Int {
+  office().post("/accounts", `{"name":"Clerk","role":"office"}`).int_at("id")
+}
+
+pub fn new_clerk() -> TestClient {
+  account = new_clerk_account()
+  signed_in("clerk{account}", account)
+}
+
 pub fn new_treasurer(name: Str, parish: Int) -> TestClient {
   body = json.object().put("name", name).put("role", "treasurer").put("parish_id", parish)
   signed_in(name, office().post("/accounts", body.finish()).int_at("id"))
@@ -155,28 +164,31 @@ pub fn overlap(
   outcomes
 }
 
-pub fn month_body(month: Str) -> Text { json.object().put("month", month).finish() }
+// Neither body has `confirm` unless it's true, so that most tests rely on its default.
+data TestBilling { month: Text, confirm: Bool = false }
+TestBilling is json.Json { omits_defaults = true }
+data TestRise { percent: Percent, confirm: Bool = false }
+TestRise is json.Json { omits_defaults = true }
 
-pub fn bill(month: Str) -> Reply { office().post("/billings", month_body(month)) }
+pub fn month_body(month: Str, confirm: Bool = false) -> Text {
+  json.encode(TestBilling { month, confirm })
+}
 
-// Adds `"confirm": true` to a billing's or a rise's body.
-pub fn confirmed(body: Str) -> Text { body.replace("}", `,"confirm":true}`) }
+pub fn bill(month: Str, confirm: Bool = false) -> Reply {
+  office().post("/billings", month_body(month, confirm))
+}
 
-pub fn bill_confirmed(month: Str) -> Reply {
-  office().post("/billings", confirmed(month_body(month)))
+pub fn rise_body(percent: Percent, confirm: Bool = false) -> Text {
+  json.encode(TestRise { percent, confirm })
+}
+
+pub fn raise_by(percent: Percent, confirm: Bool = false) -> Reply {
+  office().post("/rises", rise_body(percent, confirm))
 }
 
 pub fn pay(parish: Int, amount: Money, reference: Str = "Cheque 1") -> Reply {
   body = json.object().put("amount", amount).put("reference", reference).finish()
   office().post("/parishes/{parish}/payments", body)
-}
-
-pub fn rise_body(percent: Percent) -> Text { json.object().put("percent", percent).finish() }
-
-pub fn raise_by(percent: Percent) -> Reply { office().post("/rises", rise_body(percent)) }
-
-pub fn raise_confirmed(percent: Percent) -> Reply {
-  office().post("/rises", confirmed(rise_body(percent)))
 }
 
 // The active parishes', in order of id.
@@ -201,6 +213,33 @@ pub fn entries_of(parish: Int) -> List<Text> {
   entries_in(office().get("/parishes/{parish}/statement"))
 }
 
+// Each parish, with what it pays.
+pub fn funders_of(post: Int) -> List<(Int, Money)> {
+  shown = office().get("/posts/{post}")
+  List.filled_by(shown.int_at("contributions.size"), i => {
+    (shown.int_at("contributions.{i}.parish_id"), money_at(shown, "contributions.{i}.amount"))
+  })
+}
+
+// Each one's kind and id.
+pub fn obstacles_in(plan: Reply) -> List<(Text, Int)> {
+  List.filled_by(plan.int_at("obstacles.size"), i => {
+    (plan.text_at("obstacles.{i}.kind"), plan.int_at("obstacles.{i}.id"))
+  })
+}
+
+pub fn obstacles_of(scheme: Int) -> List<(Text, Int)> {
+  obstacles_in(office().get("/schemes/{scheme}/plan"))
+}
+
+pub fn transfers_of(scheme: Int) -> List<(Int, Int, Money)> {
+  plan = office().get("/schemes/{scheme}/plan")
+  List.filled_by(plan.int_at("transfers.size"), i => {
+    at = "transfers.{i}"
+    (plan.int_at("{at}.from"), plan.int_at("{at}.to"), money_at(plan, "{at}.amount"))
+  })
+}
+
 // ## The diocese in the cases on billing and rises
 
 pub const ashby = 1
@@ -219,12 +258,4 @@ pub fn set_up_diocese(from_ashby: Money = 20_000, from_colby: Money = 10_000) {
 pub fn divide_ashby() -> Int {
   to_east = TestSuccessor { parish_id: east, churches: [1], posts: [1] }
   new_scheme([ashby], [to_east, TestSuccessor { parish_id: west, churches: [2] }])
-}
-
-pub fn transfers_of(scheme: Int) -> List<(Int, Int, Money)> {
-  plan = office().get("/schemes/{scheme}/plan")
-  List.filled_by(plan.int_at("transfers.size"), i => {
-    at = "transfers.{i}"
-    (plan.int_at("{at}.from"), plan.int_at("{at}.to"), money_at(plan, "{at}.amount"))
-  })
 }

@@ -1,8 +1,8 @@
 import server/scenarios
 import ./scenes {
   TestPost, TestSuccessor, ashby, balances, colby, divide_ashby, east, enact_scheme, enact_with,
-  entries_of, fingerprint_of, new_church, new_parish, new_post, new_scheme, office, pay,
-  set_up_diocese, transfers_of, west, with_server,
+  entries_of, fingerprint_of, new_church, new_parish, new_post, new_scheme, obstacles_of, office,
+  pay, set_up_diocese, transfers_of, west, with_server,
 }
 
 with scenarios
@@ -43,9 +43,7 @@ fn dissolve(parish: Int, successors: [Int]) -> Int {
   new_scheme([parish], successors.map(parish_id => TestSuccessor { parish_id }))
 }
 
-fn obstacles_of(id: Int) -> Text { office().get("/schemes/{id}/plan").json_at("obstacles") }
-
-const without_weight: Str = `[{"kind":"parish_without_weight","id":5}]`
+const without_weight: List<(Text, Int)> = [("parish_without_weight", 5)]
 
 test "a parish with no weight and no sole heir can't be dissolved until its balance is 0" {
   with_server(() => {
@@ -58,7 +56,7 @@ test "a parish with no weight and no sole heir can't be dissolved until its bala
     }
 
     to_east = dissolve(barton, [east])
-    expect obstacles_of(to_east) == "[]" and transfers_of(to_east) == [(barton, east, 50)]
+    expect obstacles_of(to_east) == [] and transfers_of(to_east) == [(barton, east, 50)]
 
     _ = pay(barton, 50)
     expect enact_scheme(dissolve(barton, [])).status() == 200
