@@ -1,6 +1,6 @@
 import random
 import tasks
-import server/scenarios { TestClient, served_routes, set_peer, wait }
+import server/scenarios { TestClient, served_routes, wait }
 import ./scenes {
   TestPost, balances, money_at, new_clerk_account, new_house, new_parish, new_treasurer, office,
   overlap, set_up_diocese, signed_in, with_server, with_token,
@@ -138,11 +138,10 @@ test "a clerk's write that's under way is saved before their token ends, or not 
     post = TestPost { parish, house: new_house(parish), shares: [(parish, 100)] }
 
     // Adding a post takes many statements, so a slow database lets the other requests overtake it.
-    set_peer("sql", :slow(100ms))
-    (added, count_then) = tasks.all(
+    (added, count_then) = overlap(
+      head_start,
       () => clerk.post("/posts", post.body()).status(),
       () => {
-        wait(head_start)
         end_token(id, is_removed)
         office().get("/posts").int_at("items.size")
       },
@@ -162,15 +161,15 @@ test "a clerk's payment that's under way is saved before their token ends, or no
     clerk = signed_in("clerk", id)
     (paid, balance_then) = overlap(
       head_start,
-      () => "{clerk.post("/parishes/{parish}/payments", `{"amount":1,"reference":"Cash"}`).status()}",
+      () => clerk.post("/parishes/{parish}/payments", `{"amount":1,"reference":"Cash"}`).status(),
       () => {
         end_token(id, is_removed)
-        "{balances()[0]}"
+        balances()[0]
       },
     )
 
-    expect (paid, balance_then) is ("201", "-1.00") | ("401", "0.00")
-    expect "{balances()[0]}" == balance_then
+    expect (paid, balance_then) == (201, -1) or (paid, balance_then) == (401, 0)
+    expect balances()[0] == balance_then
   })
 }
 

@@ -1,30 +1,22 @@
+import json
 import sql
 import server/scenarios { kill, start }
 import ./scenes {
-  TestPost, TestSuccessor, approval_body, balances, enact_with, entries_of, fingerprint_of,
-  new_church, new_clerk, new_house, new_parish, new_post, new_scheme, office, outcome, scheme_body,
-  set_up_diocese, with_old_rows, with_rows, with_server,
+  TestPost, TestSuccessor, approval_body, ashby, balances, colby, divide_ashby, divided, east,
+  enact_with, entries_of, fingerprint_of, funders_at, funders_of, house_the_vicar, new_church,
+  new_clerk, new_house, new_post, office, outcome, scheme_body, set_up_diocese, st_john, st_mary,
+  to_east, to_west, undivided, vicar, west, with_old_rows, with_rows, with_server,
 }
+import ./funding { Money }
 
 with scenarios
 
-const ashby = 1
-const east = 2
-const west = 3
-const st_mary = 1
-const st_john = 2
-const vicar = 1
 const scheme = 1
 
-const to_east = TestSuccessor { parish_id: east, churches: [st_mary], posts: [vicar] }
-const to_west = TestSuccessor { parish_id: west, churches: [st_john] }
-
-// Ashby alone funds its vicar, and a draft divides it evenly. Returns that plan's fingerprint.
+// Returns the fingerprint of its plan.
 fn draft_division() -> Text {
-  for name in ["Ashby", "East", "West"] { _ = new_parish(name) }
-  for _ in 0..2 { _ = new_church(ashby, weight: 1) }
-  _ = new_post(TestPost { parish: ashby, shares: [(ashby, 30_000)] })
-  fingerprint_of(new_scheme([ashby], [to_east, to_west]))
+  set_up_diocese()
+  fingerprint_of(divide_ashby())
 }
 
 fn redraft(successors: List<TestSuccessor>) {
@@ -33,16 +25,12 @@ fn redraft(successors: List<TestSuccessor>) {
 
 fn patch(path: Str, body: Str) { expect office().patch(path, body).status() == 200 }
 
-fn funders() -> Text { office().get("/posts/{vicar}").json_at("contributions") }
-
-const evenly: Str = `[{"parish_id":2,"amount":15000.00},{"parish_id":3,"amount":15000.00}]`
-
 test "a scheme is enacted by its plan's fingerprint, which it then keeps" {
   with_server(() => {
     approved = draft_division()
     enacted = enact_with(scheme, approved)
     expect enacted.status() == 200 and enacted.text_at("fingerprint") == approved
-    expect funders() == evenly
+    expect funders_of(vicar) == divided
 
     patch("/churches/{st_mary}", `{"weight":9}`)
     expect fingerprint_of(scheme) == approved
@@ -59,22 +47,23 @@ test "a changed weight stops an enactment until the plan is read again" {
     refusal = enact_with(scheme, stale)
     expect outcome(refusal) == "plan_changed"
     expect office().get("/parishes/{ashby}").json_at("dissolved_by") == "null"
-    expect funders() == `[{"parish_id":1,"amount":30000.00}]`
+    expect funders_of(vicar) == undivided
 
     plan = office().get("/schemes/{scheme}/plan")
-    by_weight = `[{"parish_id":2,"amount":27000.00},{"parish_id":3,"amount":3000.00}]`
-    expect plan.json_at("posts.0.after.contributions") == by_weight
+    by_weight: List<(Int, Money)> = [(east, 18_000), (west, 2_000), (colby, 10_000)]
+    expect funders_at(plan, "posts.0.after.contributions") == by_weight
     expect not refusal.contains(plan.text_at("fingerprint"))
     expect enact_with(scheme, plan.text_at("fingerprint")).status() == 200
-    expect funders() == by_weight
+    expect funders_of(vicar) == by_weight
   })
 }
 
 // The vicar's post is vacant, and the division gives its house to West.
 fn draft_parting() -> Int {
   set_up_diocese()
-  patch("/posts/{vicar}", "\{\"holder\":null,\"house_id\":{new_house(ashby)}}")
-  new_scheme([ashby], [to_east, TestSuccessor { ..to_west, houses: [1] }])
+  house_the_vicar()
+  patch("/posts/{vicar}", `{"holder":null}`)
+  divide_ashby([to_east, TestSuccessor { ..to_west, houses: [1] }])
 }
 
 test "a scheme doesn't take the house of a priest who arrived after its plan was read" {
@@ -104,7 +93,7 @@ test "a redraft stops an enactment until the draft is put back" {
 
     redraft([to_east, to_west])
     expect enact_with(scheme, approved).status() == 200
-    expect funders() == evenly
+    expect funders_of(vicar) == divided
   })
 }
 
@@ -145,7 +134,11 @@ test "a fingerprint changes with each thing that the plan shows" {
         3 => patch("/posts/{vicar}", `{"house_id":1}`)
         4 => patch(
           "/posts/{vicar}",
-          TestPost { parish: ashby, house: 1, shares: [(ashby, 30_000.01)] }.body(),
+          TestPost {
+            parish: ashby,
+            house: 1,
+            shares: [(ashby, 20_000.01), (colby, 10_000)],
+          }.body(),
         )
         5 => _ = new_post(TestPost { parish: ashby, holder: none })
         6 => patch("/posts/2", `{"holder":"Bo Park"}`)
@@ -165,7 +158,8 @@ test "a fingerprint changes with each thing that the plan shows" {
 test "a fingerprint stays while the plan does, for every clerk and after a restart" {
   with_server(() => {
     first = draft_division()
-    for church in [st_mary, st_john] { patch("/churches/{church}", `{"name":"Other","weight":2}`) }
+    patch("/churches/{st_mary}", `{"name":"Other","weight":4}`)
+    patch("/churches/{st_john}", `{"name":"Other","weight":2}`)
     patch("/posts/{vicar}", `{"title":"Rector","holder":"Bo Park"}`)
     retitled = scheme_body([ashby], [to_west, to_east]).replace("pastoral", "better")
     expect office().put("/schemes/{scheme}", retitled).status() == 200
@@ -176,45 +170,48 @@ test "a fingerprint stays while the plan does, for every clerk and after a resta
     clerk = new_clerk()
     expect clerk.get("/schemes/{scheme}/plan").text_at("fingerprint") == first
     expect clerk.post("/schemes/{scheme}/enact", approval_body(first)).status() == 200
-    expect funders() == evenly
+    expect funders_of(vicar) == divided
   })
+}
+
+// ## Plans that older builds saved
+
+fn insert_enacted(successors: List<TestSuccessor>, saved_plan: Str) -> Sql {
+  draft = json.object().put("predecessors", [ashby]).put("successors", successors).finish()
+  """
+    insert into scheme (title, draft, enacted_at, plan)
+    values ('An old scheme', {draft}::text::jsonb, now(), {saved_plan}::text::jsonb)
+    """
 }
 
 // The hash is what sha256sum gives for the saved plan. If it changes, so will the fingerprint of
 // every scheme that has been enacted.
 test "a plan that was saved before there were fingerprints is shown, with one that never changes" {
   saved = `{"obstacles":[],"dissolved":[1],"churches":[{"id":1,"from":1,"to":2}],"houses":[{"id":1,"from":1,"to":2}],"posts":[{"id":1,"stipend":100.00,"before":{"parish_id":1,"house_id":null,"contributions":[{"parish_id":1,"amount":100.00}]},"after":{"parish_id":2,"house_id":null,"contributions":[{"parish_id":2,"amount":100.00}]},"flags":["no_house"]}]}`
-  draft =
-    `{"predecessors":[1],"successors":[{"parish_id":2,"churches":[1],"houses":[],"posts":[]}]}`
-  insert: Sql = """
-    insert into scheme (title, draft, enacted_at, plan)
-    values ('Union', {draft}::text::jsonb, now(), {saved}::text::jsonb)
-    """
-
-  with_rows([insert], () => {
+  union = TestSuccessor { parish_id: east, churches: [st_mary] }
+  with_rows([insert_enacted([union], saved)], () => {
     hash = "14e540dd83960896336895ac6cb16cd7628276bc127dd2bd4b4a7f9e0db28a15"
     expect office().get("/schemes/1/plan").body
       == "\{\"fingerprint\":\"{hash}\",{saved[1..saved.size - 1]},\"transfers\":[]}"
   })
 }
 
+// The last build without balances had this many migrations. The next is "create_entry".
+const migrations_before_balances = 14
+
 // The plan and its fingerprint are those that the last build without balances gave.
 test "a division that was enacted before there were balances keeps its fingerprint, and leaves none" {
   approved = "f59520ab651203e97fde523ebdddb051b4d0e206dc3e58ebc1da11a377e60093"
   saved = `{"obstacles":[],"dissolved":[1],"churches":[{"id":1,"from":1,"to":2},{"id":2,"from":1,"to":3}],"houses":[],"posts":[{"id":1,"stipend":30000.00,"before":{"parish_id":1,"house_id":null,"contributions":[{"parish_id":1,"amount":20000.00},{"parish_id":4,"amount":10000.00}]},"after":{"parish_id":2,"house_id":null,"contributions":[{"parish_id":2,"amount":13333.33},{"parish_id":3,"amount":6666.67},{"parish_id":4,"amount":10000.00}]},"flags":["no_house"]}]}`
-  draft = scheme_body([ashby], [to_east, to_west]).replace(`"title":"A pastoral scheme",`, "")
   inserts: List<Sql> = [
-    """
-      insert into scheme (title, draft, enacted_at, plan)
-      values ('Division', {draft}::text::jsonb, now(), {saved}::text::jsonb)
-      """,
+    insert_enacted([to_east, to_west], saved),
     """
       insert into parish (name, dissolved_by)
       values ('Ashby', 1), ('East', null), ('West', null), ('Colby', null)
       """,
   ]
 
-  with_old_rows(migrations: 14, inserts, () => {
+  with_old_rows(migrations_before_balances, inserts, () => {
     plan = office().get("/schemes/{scheme}/plan")
     expect plan.text_at("fingerprint") == approved and plan.json_at("transfers") == "[]"
     expect balances() == [0, 0, 0] and entries_of(ashby) == []
@@ -225,14 +222,8 @@ test "a division that was enacted before there were balances keeps its fingerpri
 test "a division that was enacted before plans showed `occupied` reads exactly as it did" {
   approved = "54d624212591fd7155a5381b64de088c46924aabb3d89c86625772dff1217156"
   saved = `{"obstacles":[],"dissolved":[1],"churches":[{"id":1,"from":1,"to":2},{"id":2,"from":1,"to":3}],"houses":[{"id":1,"from":1,"to":3}],"posts":[{"id":1,"stipend":30000.00,"before":{"parish_id":1,"house_id":1,"contributions":[{"parish_id":1,"amount":20000.00},{"parish_id":4,"amount":10000.00}]},"after":{"parish_id":2,"house_id":null,"contributions":[{"parish_id":2,"amount":13333.33},{"parish_id":3,"amount":6666.67},{"parish_id":4,"amount":10000.00}]},"flags":["no_house"]}],"transfers":[{"from":1,"to":2,"amount":1111.11},{"from":1,"to":3,"amount":555.56}]}`
-  draft = scheme_body([ashby], [to_east, TestSuccessor { ..to_west, houses: [1] }])
-    .replace(`"title":"A pastoral scheme",`, "")
-  insert: Sql = """
-    insert into scheme (title, draft, enacted_at, plan)
-    values ('Division', {draft}::text::jsonb, now(), {saved}::text::jsonb)
-    """
-
-  with_rows([insert], () => {
+  successors: List<TestSuccessor> = [to_east, TestSuccessor { ..to_west, houses: [1] }]
+  with_rows([insert_enacted(successors, saved)], () => {
     expect office().get("/schemes/{scheme}/plan").body
       == "\{\"fingerprint\":\"{approved}\",{saved[1..]}"
   })

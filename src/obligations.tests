@@ -37,14 +37,14 @@ const shared_post = TestPost { parish: 1, shares: [(1, 100), (2, 70), (3, 30)] }
 
 // Changes all that Ashby's treasurer mustn't learn of. What Ashby pays stays the same.
 fn change_what_is_hidden() -> Reply {
-  raised = TestPost {
+  edited = TestPost {
     parish: 1,
     holder: "Bo Park",
     house: new_house(1),
     shares: [(1, 100), (2, 9_000), (3, 1)],
   }
 
-  expect office().patch("/posts/1", raised.body()).status() == 200
+  expect office().patch("/posts/1", edited.body()).status() == 200
   left_to_ashby = TestPost { parish: none, holder: none, shares: [(1, 100)] }
   expect office().patch("/posts/2", left_to_ashby.body()).status() == 200
   _ = new_post(TestPost { parish: 1, shares: [(2, 50)] })

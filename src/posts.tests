@@ -82,8 +82,8 @@ test "a stipend only changes together with its contributions" {
     id = new_post(TestPost { parish, house: new_house(parish), shares: [(parish, 100)] })
     expect office().patch("/posts/{id}", `{"stipend":110}`).text_at("code") == "wrong_total"
 
-    raise = `{"stipend":110,"contributions":[{"parish_id":2,"amount":110}]}`
-    expect office().patch("/posts/{id}", raise).status() == 200
+    restated = `{"stipend":110,"contributions":[{"parish_id":2,"amount":110}]}`
+    expect office().patch("/posts/{id}", restated).status() == 200
     post = office().get("/posts/{id}")
     expect post.json_at("contributions") == `[{"parish_id":2,"amount":110.00}]`
     expect post.text_at("holder") == "Ann Lee" and post.json_at("flags") == "[]"

@@ -3,12 +3,10 @@ import server/scenarios { Reply }
 import ./scenes {
   TestPost, ashby, balances, bill, colby, divide_ashby, east, enact_scheme, enact_with,
   fingerprint_of, funders_of, money_at, new_clerk, new_house, new_post, new_treasurer, office,
-  outcome, overlap, raise_by, rise_body, set_up_diocese, west, with_server,
+  outcome, overlap, raise_by, rise_body, set_up_diocese, vicar, west, with_server,
 }
 
 with scenarios
-
-const vicar = 1
 
 fn totals(reply: Reply) -> (Money, Money) {
   expect reply.status() == 200
@@ -244,11 +242,11 @@ test "a post that's changed during a rise keeps the change, and is raised if tha
   head_start = each(-6..8) * 200ms
   with_server(() => {
     set_up_diocese()
-    to_west = `{"stipend":1000,"contributions":[{"parish_id":3,"amount":1000}]}`
+    from_west = `{"stipend":1000,"contributions":[{"parish_id":3,"amount":1000}]}`
     (before, changed) = overlap(
       head_start,
       () => raise_by(10).json_at("before"),
-      () => outcome(office().patch("/posts/{vicar}", to_west)),
+      () => outcome(office().patch("/posts/{vicar}", from_west)),
     )
 
     expect (before, changed) is ("30000.00", "ok") | ("1000.00", "ok")

@@ -143,11 +143,11 @@ pub fn outcome(reply: Reply) -> Text {
 }
 
 // On a slow database, the head start lands one request between any two of the other's statements.
-pub fn overlap(
+pub fn overlap<First: Owned, Second: Owned>(
   head_start: Duration,
-  first: concurrent fn() -> Text,
-  second: concurrent fn() -> Text,
-) -> (Text, Text) {
+  first: concurrent fn() -> First,
+  second: concurrent fn() -> Second,
+) -> (First, Second) {
   set_peer("sql", :slow(100ms))
   outcomes = tasks.all(
     () => {
@@ -214,11 +214,14 @@ pub fn entries_of(parish: Int) -> List<Text> {
 }
 
 // Each parish, with what it pays.
-pub fn funders_of(post: Int) -> List<(Int, Money)> {
-  shown = office().get("/posts/{post}")
-  List.filled_by(shown.int_at("contributions.size"), i => {
-    (shown.int_at("contributions.{i}.parish_id"), money_at(shown, "contributions.{i}.amount"))
+pub fn funders_at(reply: Reply, path: Str) -> List<(Int, Money)> {
+  List.filled_by(reply.int_at("{path}.size"), i => {
+    (reply.int_at("{path}.{i}.parish_id"), money_at(reply, "{path}.{i}.amount"))
   })
+}
+
+pub fn funders_of(post: Int) -> List<(Int, Money)> {
+  funders_at(office().get("/posts/{post}"), "contributions")
 }
 
 // Each one's kind and id.
@@ -240,22 +243,38 @@ pub fn transfers_of(scheme: Int) -> List<(Int, Int, Money)> {
   })
 }
 
-// ## The diocese in the cases on billing and rises
+// ## The diocese that most scenes start from
 
 pub const ashby = 1
 pub const east = 2
 pub const west = 3
 pub const colby = 4
 
-// Ashby has St Mary, of weight 2, St John, of weight 1, and post 1, which it funds with Colby.
+pub const st_mary = 1
+pub const st_john = 2
+pub const vicar = 1
+
+// Ashby has St Mary, of weight 2, St John, of weight 1, and a vicar, whom it funds with Colby.
 pub fn set_up_diocese(from_ashby: Money = 20_000, from_colby: Money = 10_000) {
   for name in ["Ashby", "East", "West", "Colby"] { _ = new_parish(name) }
   for weight in [2, 1] { _ = new_church(ashby, weight) }
   _ = new_post(TestPost { parish: ashby, shares: [(ashby, from_ashby), (colby, from_colby)] })
 }
 
-// It dissolves Ashby, and gives St Mary and the post to East, and St John to West.
-pub fn divide_ashby() -> Int {
-  to_east = TestSuccessor { parish_id: east, churches: [1], posts: [1] }
-  new_scheme([ashby], [to_east, TestSuccessor { parish_id: west, churches: [2] }])
+// Gives Ashby a house, which is house 1, and puts the vicar in it.
+pub fn house_the_vicar() {
+  housed = json.object().put("house_id", new_house(ashby)).finish()
+  expect office().patch("/posts/{vicar}", housed).status() == 200
 }
+
+pub const to_east = TestSuccessor { parish_id: east, churches: [st_mary], posts: [vicar] }
+pub const to_west = TestSuccessor { parish_id: west, churches: [st_john] }
+
+// Drafts a scheme that dissolves Ashby.
+pub fn divide_ashby(successors: List<TestSuccessor> = [to_east, to_west]) -> Int {
+  new_scheme([ashby], successors)
+}
+
+// The vicar's funders before that scheme, and after it.
+pub const undivided: List<(Int, Money)> = [(ashby, 20_000), (colby, 10_000)]
+pub const divided: List<(Int, Money)> = [(east, 13_333.33), (west, 6_666.67), (colby, 10_000)]

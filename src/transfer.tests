@@ -2,7 +2,7 @@ import server/scenarios
 import ./scenes {
   TestPost, TestSuccessor, ashby, balances, colby, divide_ashby, east, enact_scheme, enact_with,
   entries_of, fingerprint_of, new_church, new_parish, new_post, new_scheme, obstacles_of, office,
-  pay, set_up_diocese, transfers_of, west, with_server,
+  pay, set_up_diocese, st_john, st_mary, to_west, transfers_of, vicar, west, with_server,
 }
 
 with scenarios
@@ -32,7 +32,6 @@ test "a parish that continues keeps its balance, though it gives a church away" 
   with_server(() => {
     set_up_diocese()
     _ = pay(ashby, 1_000)
-    to_west = TestSuccessor { parish_id: west, churches: [2] }
     id = new_scheme([ashby], [TestSuccessor { parish_id: ashby }, to_west])
     expect transfers_of(id) == [] and enact_scheme(id).status() == 200
     expect balances() == [-1_000, 0, 0, 0] and entries_of(west) == []
@@ -55,8 +54,8 @@ test "a parish with no weight and no sole heir can't be dissolved until its bala
       expect enact_scheme(id).text_at("code") == "scheme_blocked"
     }
 
-    to_east = dissolve(barton, [east])
-    expect obstacles_of(to_east) == [] and transfers_of(to_east) == [(barton, east, 50)]
+    whole = dissolve(barton, [east])
+    expect obstacles_of(whole) == [] and transfers_of(whole) == [(barton, east, 50)]
 
     _ = pay(barton, 50)
     expect enact_scheme(dissolve(barton, [])).status() == 200
@@ -85,13 +84,13 @@ test "transfers are in order with none of 0, and each parish gets one entry for 
     _ = pay(ashby, -30)
     _ = pay(colby, 20)
     _ = pay(barton, -0.01)
-    to_east: List<Int> = [1, new_church(colby, weight: 1), new_church(barton, weight: 1)]
-    to_west: List<Int> = [2, new_church(colby, weight: 0), new_church(barton, weight: 2)]
+    east_takes: List<Int> = [st_mary, new_church(colby, weight: 1), new_church(barton, weight: 1)]
+    west_takes: List<Int> = [st_john, new_church(colby, weight: 0), new_church(barton, weight: 2)]
     id = new_scheme(
       [barton, colby, ashby],
       [
-        TestSuccessor { parish_id: west, churches: to_west },
-        TestSuccessor { parish_id: east, churches: to_east, posts: [1] },
+        TestSuccessor { parish_id: west, churches: west_takes },
+        TestSuccessor { parish_id: east, churches: east_takes, posts: [vicar] },
       ],
     )
 
