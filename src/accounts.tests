@@ -2,8 +2,8 @@ import random
 import tasks
 import server/scenarios { TestClient, served_routes, wait }
 import ./scenes {
-  TestPost, balances, money_at, new_clerk_account, new_house, new_parish, new_treasurer, office,
-  overlap, set_up_diocese, signed_in, with_server, with_token,
+  TestPost, balances, colby, money_at, new_clerk_account, new_house, new_parish, new_treasurer,
+  new_treasurer_account, office, overlap, set_up_diocese, signed_in, with_server, with_token,
 }
 
 with scenarios
@@ -71,6 +71,20 @@ test "a clerk's own tokens end with their account, and one that they got for a t
   })
 }
 
+test "a token that's asked for twice under one idempotency key is made twice" {
+  with_server(() => {
+    set_up_diocese()
+    path = "/accounts/{new_treasurer_account("Tess", colby)}/token"
+    admin = office().with_header("idempotency-key", "k")
+    (first, second) = (admin.post(path, ""), admin.post(path, ""))
+    expect first.status() == 201 and second.status() == 201
+
+    expect with_token("tess", first.text_at("token")).get("/obligations").status() == 401
+    obligations = with_token("tess", second.text_at("token")).get("/obligations")
+    expect money_at(obligations, "total") == 10_000
+  })
+}
+
 test "a clerk who's removed during a request can't take over a colleague's account with it" {
   with_server(() => {
     (ann_id, bo_id) = (new_clerk_account(), new_clerk_account())
@@ -101,14 +115,12 @@ fn end_token(account: Int, is_removed: Bool) {
 test "every route refuses a token that ended while the request was arriving" {
   is_removed = each(true, false)
   with_server(() => {
-    treasurer = `{"name":"Tess","role":"treasurer","parish_id":1}`
-    _ = new_parish("Ashby")
-
+    parish = new_parish("Ashby")
     var let_in = List<Text>()
     for (method, pattern) in served_routes() {
       if pattern == "/healthz" { continue }
       id = if pattern is "/obligations" | "/statement" {
-        office().post("/accounts", treasurer).int_at("id")
+        new_treasurer_account("Tess", parish)
       } else {
         new_clerk_account()
       }

@@ -4,8 +4,8 @@ import server/scenarios { kill, start }
 import ./scenes {
   TestPost, TestSuccessor, approval_body, ashby, balances, colby, divide_ashby, divided, east,
   enact_with, entries_of, fingerprint_of, funders_at, funders_of, house_the_vicar, new_church,
-  new_clerk, new_house, new_post, office, outcome, scheme_body, set_up_diocese, st_john, st_mary,
-  to_east, to_west, undivided, vicar, west, with_old_rows, with_rows, with_server,
+  new_clerk, new_house, new_post, new_scheme, office, outcome, scheme_body, set_up_diocese, st_john,
+  st_mary, to_east, to_west, undivided, vicar, west, with_old_rows, with_rows, with_server,
 }
 import ./funding { Money }
 
@@ -94,6 +94,19 @@ test "a redraft stops an enactment until the draft is put back" {
     redraft([to_east, to_west])
     expect enact_with(scheme, approved).status() == 200
     expect funders_of(vicar) == divided
+  })
+}
+
+test "a redraft that only reorders the predecessors changes the plan" {
+  with_server(() => {
+    set_up_diocese()
+    approved = fingerprint_of(new_scheme([east, west], []))
+    expect office().put("/schemes/{scheme}", scheme_body([west, east], [])).status() == 200
+    expect outcome(enact_with(scheme, approved)) == "plan_changed"
+    expect office().get("/schemes/{scheme}/plan").json_at("dissolved") == "[{west},{east}]"
+
+    expect office().put("/schemes/{scheme}", scheme_body([east, west], [])).status() == 200
+    expect enact_with(scheme, approved).status() == 200
   })
 }
 

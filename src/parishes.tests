@@ -27,3 +27,12 @@ test "parishes are renamed, and listed a page at a time" {
     expect office().get("/parishes?after={first.text_at("next")}").int_at("items.0.id") == barton
   })
 }
+
+test "a body may have 64 KiB, and no more" {
+  with_server(() => {
+    largest = `{"name":"Barton"}`.pad_end(65_536)
+    expect office().post("/parishes", largest).status() == 201
+    expect office().post("/parishes", largest + " ").status() == 413
+    expect office().get("/parishes").int_at("items.size") == 1
+  })
+}

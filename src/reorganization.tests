@@ -1,8 +1,9 @@
 import server/scenarios
 import ./funding { Money }
 import ./scenes {
-  TestPost, TestSuccessor, enact_scheme, new_church, new_house, new_parish, new_post, new_scheme,
-  new_treasurer, obstacles_of, office, scheme_body, with_server,
+  TestPost, TestSuccessor, enact_scheme, funders_of, new_church, new_house, new_parish, new_post,
+  new_scheme, new_treasurer, obstacles_of, office, scheme_body, set_up_diocese, st_john, st_mary,
+  with_server,
 }
 
 with scenarios
@@ -69,6 +70,23 @@ test "a division waits until the priest and the house have successors, and then 
     expect flagged.int_at("items.1.id") == curate
     expect flagged.json_at("items.1.flags") == `["no_parish","no_house"]`
     expect flagged.json_at("items.1.contributions") == `[{"parish_id":2,"amount":0.01}]`
+  })
+}
+
+test "a united parish is divided by its churches' weights, and not by the earlier shares" {
+  with_server(() => {
+    set_up_diocese()
+    (st_peter, united) = (new_church(scenes.colby, weight: 3), new_parish("Ashby with Colby"))
+    union = TestSuccessor { parish_id: united, churches: [st_mary, st_john, st_peter] }
+    expect enact_scheme(new_scheme([scenes.ashby, scenes.colby], [union])).status() == 200
+    expect funders_of(scenes.vicar) == [(united, 30_000)]
+
+    halves: List<TestSuccessor> = [
+      TestSuccessor { parish_id: scenes.east, churches: [st_mary, st_john], posts: [scenes.vicar] },
+      TestSuccessor { parish_id: scenes.west, churches: [st_peter] },
+    ]
+    expect enact_scheme(new_scheme([united], halves)).status() == 200
+    expect funders_of(scenes.vicar) == [(scenes.east, 15_000), (scenes.west, 15_000)]
   })
 }
 

@@ -2,8 +2,9 @@ import tasks
 import server/scenarios { Reply }
 import ./scenes {
   TestPost, ashby, balances, bill, colby, divide_ashby, east, enact_scheme, enact_with,
-  fingerprint_of, funders_of, money_at, new_clerk, new_house, new_post, new_treasurer, office,
-  outcome, overlap, raise_by, rise_body, set_up_diocese, vicar, west, with_server,
+  fingerprint_of, funders_of, money_at, new_clerk, new_clerk_account, new_house, new_post,
+  new_treasurer, office, outcome, overlap, raise_by, rise_body, set_up_diocese, signed_in,
+  undivided, vicar, west, with_server, with_token,
 }
 
 with scenarios
@@ -83,6 +84,52 @@ test "a rise that's repeated under its idempotency key counts once" {
     }
 
     expect stipend_of(vicar) == 33_000
+  })
+}
+
+test "an idempotency key stays with its account when the token is replaced, and covers no other" {
+  with_server(() => {
+    set_up_diocese()
+    account = new_clerk_account()
+    clerk = signed_in("ann", account).with_header("idempotency-key", "k")
+    first = clerk.post("/rises", rise_body(10))
+    expect totals(first) == (30_000, 33_000)
+
+    token = clerk.post("/accounts/{account}/token", "").text_at("token")
+    renewed = with_token("ann", token).with_header("idempotency-key", "k")
+    repeat = renewed.post("/rises", rise_body(10))
+    expect repeat.status() == 200 and repeat.body == first.body
+    expect outcome(renewed.post("/rises", rise_body(5))) == "key_reused"
+    expect stipend_of(vicar) == 33_000
+
+    colleague = new_clerk().with_header("idempotency-key", "k")
+    expect colleague.post("/rises", rise_body(10)).status() == 200 and stipend_of(vicar) == 36_300
+  })
+}
+
+test "a rise that has to be confirmed doesn't use up its idempotency key" {
+  with_server(() => {
+    set_up_diocese()
+    clerk = office().with_header("idempotency-key", "k")
+    expect outcome(clerk.post("/rises", rise_body(25))) == "confirm_needed"
+    for _ in 0..2 {
+      expect totals(clerk.post("/rises", rise_body(25, confirm: true))) == (30_000, 37_500)
+    }
+
+    expect stipend_of(vicar) == 37_500
+  })
+}
+
+test "an edit undoes a rise for its post only if it sends the old figures" {
+  with_server(() => {
+    set_up_diocese()
+    expect raise_by(10).status() == 200
+    expect office().patch("/posts/{vicar}", `{"holder":"Bo Park"}`).status() == 200
+    expect stipend_of(vicar) == 33_000
+
+    stale = TestPost { parish: ashby, holder: "Cy Moor", shares: undivided }
+    expect office().patch("/posts/{vicar}", stale.body()).status() == 200
+    expect stipend_of(vicar) == 30_000 and funders_of(vicar) == undivided
   })
 }
 

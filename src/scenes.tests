@@ -62,9 +62,13 @@ pub fn new_clerk() -> TestClient {
   signed_in("clerk{account}", account)
 }
 
-pub fn new_treasurer(name: Str, parish: Int) -> TestClient {
+pub fn new_treasurer_account(name: Str, parish: Int) -> Int {
   body = json.object().put("name", name).put("role", "treasurer").put("parish_id", parish)
-  signed_in(name, office().post("/accounts", body.finish()).int_at("id"))
+  office().post("/accounts", body.finish()).int_at("id")
+}
+
+pub fn new_treasurer(name: Str, parish: Int) -> TestClient {
+  signed_in(name, new_treasurer_account(name, parish))
 }
 
 pub fn new_church(parish: Int, weight: Int) -> Int {

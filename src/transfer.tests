@@ -1,8 +1,9 @@
 import server/scenarios
 import ./scenes {
   TestPost, TestSuccessor, ashby, balances, colby, divide_ashby, east, enact_scheme, enact_with,
-  entries_of, fingerprint_of, new_church, new_parish, new_post, new_scheme, obstacles_of, office,
-  pay, set_up_diocese, st_john, st_mary, to_west, transfers_of, vicar, west, with_server,
+  entries_in, entries_of, fingerprint_of, money_at, new_church, new_parish, new_post, new_scheme,
+  new_treasurer_account, obstacles_of, office, outcome, pay, set_up_diocese, signed_in, st_john,
+  st_mary, to_west, transfers_of, vicar, west, with_server,
 }
 
 with scenarios
@@ -25,6 +26,26 @@ test "a credit is divided as a debt would be, and the fingerprint covers it" {
     expect enact_with(id, approved_again).status() == 200 and fingerprint_of(id) == approved_again
     expect balances() == [-672.33, -333.67, 0]
     expect entries_of(west) == [`{"kind":"transfer","amount":-333.67,"scheme_id":1}`]
+  })
+}
+
+test "a dissolved parish's payment is corrected by its successors, and stays on its statement" {
+  with_server(() => {
+    set_up_diocese()
+    account = new_treasurer_account("Tess", ashby)
+    expect pay(ashby, 900).status() == 201 and enact_scheme(divide_ashby()).status() == 200
+    expect balances() == [-600, -300, 0]
+
+    expect outcome(pay(ashby, -900)) == "parish_dissolved"
+    expect pay(east, -600).status() == 201 and pay(west, -300).status() == 201
+    expect balances() == [0, 0, 0]
+
+    statement = signed_in("tess", account).get("/statement")
+    expect money_at(statement, "balance") == 0
+    expect entries_in(statement) == [
+      `{"kind":"payment","amount":-900.00,"reference":"Cheque 1"}`,
+      `{"kind":"transfer","amount":900.00,"scheme_id":1}`,
+    ]
   })
 }
 
