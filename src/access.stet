@@ -1,5 +1,6 @@
 // Who is calling, and which rows they may reach. A statement can only take a table from one of
-// these functions, so a handler can't reach rows that its caller may not.
+// these functions, so a handler can't reach rows that its caller may not. Admitting the office to
+// a write also waits for its turn, as src/turns.stet explains.
 
 import error
 import json { Json }
@@ -12,6 +13,7 @@ import server/row_ids { Id }
 import server/tables
 import server/verbs
 import ./funding { Amount }
+import ./turns
 
 // ## Callers
 
@@ -67,14 +69,6 @@ fn live_account(edit tx: Tx, credential: Credential) -> LiveAccount? {
     else fail error.new(401, "sign in to do this")
 }
 
-// Each write holds this lock from its admission until it commits, and they get it in the order that
-// they asked, across all copies of the server. So what a handler has read is still true when it's
-// saved, and no token ends while its write is under way.
-const turn: Sql = "hashtext(current_schema() || '.turn')"
-
-// Whether a request waits for its turn. src/main.stet claims that no other kind writes.
-pub fn takes_a_turn(request: http.Request) -> Bool { request.method is not "GET" | "HEAD" }
-
 data Arriving { request: http.Request }
 
 // A member of the stipend office, who may see and change the whole diocese.
@@ -85,27 +79,22 @@ pub Office is verbs.Caller<Credential> {
 
   fn admit(take by: http.Staff<Credential>, given: Arriving, edit tx: Tx) -> Office {
     // The turn comes first, since a write that's ahead of this one may end its token.
-    if takes_a_turn(given.request) {
-      _ = tx.one<Int>("select 1 from pg_advisory_xact_lock({turn})")
-    }
-
+    if turns.is_write(given.request) { turns.take_alone(edit tx) }
     _ = live_account(edit tx, by.id)
     Office { staff: by }
   }
 }
 
-// The office, recording a payment. These share their turn, so that many can be saved at once, but
-// none overlaps any other kind of write. So the handler has to lock what another payment could
-// change.
-pub check Cashier { pub readonly office: Office }
+// The same office, for a route whose writes share their turn so that many can be saved at once.
+pub check SharedTurn { pub readonly office: Office }
 
-pub Cashier is verbs.Caller<Credential> {
+pub SharedTurn is verbs.Caller<Credential> {
   checks = ["office"]
 
-  fn admit(take by: http.Staff<Credential>, _given: (), edit tx: Tx) -> Cashier {
-    _ = tx.one<Int>("select 1 from pg_advisory_xact_lock_shared({turn})")
+  fn admit(take by: http.Staff<Credential>, _given: (), edit tx: Tx) -> SharedTurn {
+    turns.share(edit tx)
     _ = live_account(edit tx, by.id)
-    Cashier { office: Office { staff: by } }
+    SharedTurn { office: Office { staff: by } }
   }
 }
 

@@ -12,14 +12,13 @@ import ./fields { Month, Paging }
 import ./funding { Funding, Money }
 import ./ledger { Entry }
 import ./posts { PostRow }
+import ./turns
 
 pub fn add_routes(edit router: http.Router<Credential>) {
   router.read("GET /billings", list_billings)
 
   // A month has a charge for every contribution in the diocese.
-  router.with(http.Options { cpu: 5s, time_limit: 2m }, group => {
-    group.change("POST /billings", add_billing)
-  })
+  router.with(turns.long_work, group => { group.change("POST /billings", add_billing) })
 }
 
 data NewBilling is Json { month: Month, confirm: Bool = false }

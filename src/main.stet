@@ -23,7 +23,9 @@ import ./reorganization
 import ./rises
 import ./schemes
 import ./statements
-import ./write_queue
+import ./turns
+
+const max_body = 65_536
 
 // The plan that's carried out was made in the same transaction, and hasn't been touched since.
 claim before reorganization.carry_out(_, _, _, carried) inside db.change {
@@ -72,20 +74,12 @@ pub fn main() {
     fail config.invalid("ADMIN_TOKEN", "it's under 16 bytes, so it could be guessed")
   }
 
-  // A write may wait its turn behind an enactment, a rise or a billing, which can take 2 minutes.
-  http_config = http.Config {
-    max_body: write_queue.max_body,
-    time_limit: 3m,
-    staff_role: Int(Role.office),
-  }
+  http_config = http.Config { max_body, time_limit: turns.time_limit, staff_role: Int(Role.office) }
 
   // Check the settings first, since a migration can't be undone.
   http_config.validate(host)
 
-  // Writes take turns as their callers are admitted (src/access.stet), and each has to see what was
-  // saved while it waited. A serializable one wouldn't, and short writes could undo a long one at
-  // every try.
-  var opened = db.open_from_settings(db.all_read_committed())
+  var opened = db.open_from_settings(turns.isolation())
   opened.migrate<database.Migrations>()
 
   // Up to four cores serve requests. They share what's created above, and the database's
@@ -100,7 +94,7 @@ pub fn main() {
           request => access.sign_in(request, admin_token),
           http.json_errors,
           add_routes,
-          order: write_queue.WriteQueue {},
+          order: turns.Queue { max_body },
         )
       }
     })

@@ -36,17 +36,15 @@ fn show_parish(office: Office, id: ParishId) -> Parish {
 }
 
 fn rename_parish(office: Office, edit tx: Tx, id: ParishId, details: ParishDetails) -> Parish {
-  parish = find_active(office, edit tx, id)
+  parish = error.found(tx.find<Parish>(access.parishes(office), id))
+  parish.refuse_if_dissolved()
   renamed = Parish { ..parish, name: details.name }
   tx.save(access.parishes(office), parish, renamed)
   renamed
 }
 
-// For a parish that a request's path names.
-pub fn find_active(office: Office, edit tx: Tx, id: ParishId) -> Parish {
-  parish = error.found(tx.find<Parish>(access.parishes(office), id))
-  if parish.dissolved_by is not none { fail dissolved(id) }
-  parish
+pub fn Parish.refuse_if_dissolved(self) {
+  if @dissolved_by is not none { fail dissolved(@id) }
 }
 
 pub fn active_among(office: Office, edit tx: Tx, ids: [ParishId]) -> Set<ParishId> {

@@ -1,10 +1,11 @@
 // The office records what a parish has paid.
+import error
 import json { Json }
 import server/db { Tx }
 import server/http { Created }
 import server/row_ids
 import server/verbs { Verbs }
-import ./access { Cashier, Credential, ParishId }
+import ./access { Credential, ParishId, SharedTurn }
 import ./fields { Name }
 import ./funding { Money }
 import ./ledger { Entry }
@@ -25,10 +26,10 @@ data NewPayment is Json { amount: Paid, reference: Name }
 data Payment is Json { parish_id: ParishId, amount: Money, reference: Text }
 Payment is row_ids.Searchable { skip reference }
 
-fn add_payment(cashier: Cashier, edit tx: Tx, id: ParishId, new: NewPayment) -> Created<Payment> {
-  // One parish's payments take turns, since each takes the next number on its statement.
-  _ = tx.find_for_update<Parish>(access.parishes(cashier.office), id)
-  _ = parishes.find_active(cashier.office, edit tx, id)
-  ledger.record(cashier.office, edit tx, [(id, Entry.payment(new.amount, new.reference))])
+fn add_payment(turn: SharedTurn, edit tx: Tx, id: ParishId, new: NewPayment) -> Created<Payment> {
+  // The parish is locked, since each of its payments takes the next number on its statement.
+  parish = error.found(tx.find_for_update<Parish>(access.parishes(turn.office), id))
+  parish.refuse_if_dissolved()
+  ledger.record(turn.office, edit tx, [(id, Entry.payment(new.amount, new.reference))])
   Created(Payment { parish_id: id, amount: new.amount, reference: new.reference })
 }

@@ -7,12 +7,11 @@ import server/verbs { Verbs }
 import ./access { Credential, Office, PostId }
 import ./funding { Contribution, Money, Percent }
 import ./posts { PostRow }
+import ./turns
 
 pub fn add_routes(edit router: http.Router<Credential>) {
   // A rise changes every contribution in the diocese.
-  router.with(http.Options { cpu: 5s, time_limit: 2m }, group => {
-    group.change("POST /rises", raise_stipends)
-  })
+  router.with(turns.long_work, group => { group.change("POST /rises", raise_stipends) })
 }
 
 data Rise is Json { percent: Percent, confirm: Bool = false }

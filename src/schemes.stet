@@ -13,6 +13,7 @@ import ./draft { Draft, Predecessors, Successors }
 import ./fields { Name, Paging }
 import ./plan { Plan }
 import ./reorganization
+import ./turns
 
 pub fn add_routes(edit router: http.Router<Credential>) {
   router.change("POST /schemes", add_scheme)
@@ -22,7 +23,7 @@ pub fn add_routes(edit router: http.Router<Credential>) {
   router.change("DELETE /schemes/:id", withdraw)
 
   // A plan can have a contribution from every successor to every post in the diocese.
-  router.with(http.Options { cpu: 5s, time_limit: 2m }, group => {
+  router.with(turns.long_work, group => {
     group.query("GET /schemes/:id/plan", show_plan)
     group.change("POST /schemes/:id/enact", enact)
   })
