@@ -9,9 +9,9 @@ import server/verbs { Verbs }
 import ./access { Credential, Office, ParishId }
 import ./charges { Charge }
 import ./fields { Month, Paging }
-import ./funding { Funding, Money }
+import ./funding { Money }
 import ./ledger { Entry }
-import ./posts { PostRow }
+import ./posts { StoredPost }
 import ./turns
 
 pub fn add_routes(edit router: http.Router<Credential>) {
@@ -36,8 +36,8 @@ fn add_billing(office: Office, edit tx: Tx, new: NewBilling) -> Created<Billing>
     fail error.conflict("that's far from the present month, so confirm it", "confirm_needed")
   }
 
-  rows = tx.all<PostRow>("select * from {access.posts(office)} order by id")
-  due = charges_for(rows, posts.read_fundings(office, edit tx, rows), new.month)
+  all_posts = posts.read_all(office, edit tx)
+  due = charges_for(all_posts, new.month)
   billing = Billing { month: new.month, total: due.sum(each => each.charge.amount) }
   tx.insert(access.billings(office), billing)
 
@@ -49,17 +49,17 @@ fn add_billing(office: Office, edit tx: Tx, new: NewBilling) -> Created<Billing>
   Created(billing)
 }
 
-data Due { post: read PostRow, charge: Charge }
+data Due { post: read StoredPost, charge: Charge }
 
 fn Due.entry(self, month: Month) -> (ParishId, Entry) {
-  (@charge.parish_id, Entry.charge(@charge.amount, month, @post.id, @post.title))
+  (@charge.parish_id, Entry.charge(@charge.amount, month, @post.row.id, @post.row.title))
 }
 
 // Returns the month's charges, in the order of the posts.
-fn charges_for(rows: [PostRow], fundings: [Funding], month: Month) -> List<Due> {
+fn charges_for(all_posts: [StoredPost], month: Month) -> List<Due> {
   var due = List<Due>()
-  for i, post in rows {
-    for charge in charges.for_month(fundings[i], month.month) { due.push(Due { post, charge }) }
+  for post in all_posts {
+    for charge in charges.for_month(post.funding, month.month) { due.push(Due { post, charge }) }
   }
 
   due

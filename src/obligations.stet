@@ -18,20 +18,25 @@ pub fn add_routes(edit router: http.Router<Credential>) {
 }
 
 // The total covers every page.
-data Statement is Json { parish: Parish, total: Money, items: List<Obligation>, next: Text? }
+data Obligations is Json { parish: Parish, total: Money, items: List<Obligation>, next: Text? }
 
-fn show_own(treasurer: Treasurer, edit tx: Tx, paging: Paging) -> Statement {
+fn show_own(treasurer: Treasurer, edit tx: Tx, paging: Paging) -> Obligations {
   parish = row.required(tx.one<Parish>("select * from {access.own_parish(treasurer)}"))
-  statement(edit tx, parish, access.own_obligations(treasurer), paging)
+  reply_for(edit tx, parish, access.own_obligations(treasurer), paging)
 }
 
-fn show_for_office(office: Office, edit tx: Tx, id: ParishId, paging: Paging) -> Statement {
+fn show_for_office(office: Office, edit tx: Tx, id: ParishId, paging: Paging) -> Obligations {
   parish = error.found(tx.find<Parish>(access.parishes(office), id))
-  statement(edit tx, parish, access.obligations_for_office(office, id), paging)
+  reply_for(edit tx, parish, access.obligations_for_office(office, id), paging)
 }
 
-fn statement(edit tx: Tx, parish: Parish, rows: sql.Rows<Obligation>, paging: Paging) -> Statement {
+fn reply_for(
+  edit tx: Tx,
+  parish: Parish,
+  rows: sql.Rows<Obligation>,
+  paging: Paging,
+) -> Obligations {
   total = row.required(tx.one<Money>("select coalesce(sum(amount), 0) from {rows}"))
   page = tx.page<Obligation>(rows, "post_id", paging.page())
-  Statement { parish, total, items: page.items, next: page.next }
+  Obligations { parish, total, items: page.items, next: page.next }
 }

@@ -35,7 +35,7 @@ pub fn PostRow.placement(self) -> Placement {
   Placement { parish_id: @parish_id, house_id: @house_id }
 }
 
-data ContributionRow is Row { post_id: PostId, contribution: Contribution }
+pub data StoredPost { row: PostRow, funding: Funding }
 
 data PostReply {
   id: PostId,
@@ -50,19 +50,21 @@ data PostReply {
 
 PostReply is Json { writes_null = true }
 
-fn reply_for(post: PostRow, funding: Funding) -> PostReply {
+fn StoredPost.reply(self) -> PostReply {
   PostReply {
-    id: post.id,
-    title: post.title,
-    holder: post.holder,
-    parish_id: post.parish_id,
-    house_id: post.house_id,
-    stipend: funding.stipend,
-    contributions: funding.contributions(),
-    flags: post.placement().flags(),
+    id: @row.id,
+    title: @row.title,
+    holder: @row.holder,
+    parish_id: @row.parish_id,
+    house_id: @row.house_id,
+    stipend: @funding.stipend,
+    contributions: @funding.contributions(),
+    flags: @row.placement().flags(),
   }
 }
 
+// What a clerk sends. Sharing these fields with PostRow by `format.Flat` would change which of a
+// body's faults is reported first.
 data PostDetails is Json {
   title: Name,
   holder: Name?,
@@ -72,16 +74,32 @@ data PostDetails is Json {
   contributions: List<Contribution>,
 }
 
+fn StoredPost.details(self) -> PostDetails {
+  PostDetails {
+    title: @row.title,
+    holder: @row.holder,
+    parish_id: @row.parish_id,
+    house_id: @row.house_id,
+    stipend: @row.stipend,
+    contributions: @funding.contributions(),
+  }
+}
+
+fn PostDetails.row(self, id: PostId) -> PostRow {
+  PostDetails { title, holder, parish_id, house_id, stipend, .. } = self
+  PostRow { id, title, holder, parish_id, house_id, stipend }
+}
+
 fn add_post(office: Office, edit tx: Tx, new: PostDetails) -> Created<PostReply> {
   funding = checked_funding(office, edit tx, new)
   check_placement(office, edit tx, new, for_post: none)
-  post = row.required(tx.execute_one<PostRow>("""
+  added = row.required(tx.execute_one<PostRow>("""
     insert into {access.posts(office)} (title, holder, parish_id, house_id, stipend)
     values ({new.title}, {new.holder}, {new.parish_id}, {new.house_id}, {new.stipend}) returning *
     """))
 
-  replace_contributions(office, edit tx, Map.of_pairs([(post.id, funding.contributions())]))
-  Created(reply_for(post, funding))
+  replace_contributions(office, edit tx, Map.of_pairs([(added.id, funding.contributions())]))
+  Created(StoredPost { row: added, funding }.reply())
 }
 
 data PostFilter is http.Query { parish_id: ParishId? = none, flagged: Bool? = none }
@@ -94,45 +112,25 @@ fn list_posts(office: Office, edit tx: Tx, filter: PostFilter, paging: Paging) -
   }
 
   page = tx.page<PostRow>(rows, "id", paging.page())
-  fundings = read_fundings(office, edit tx, page.items)
-  Page {
-    items: List.filled_by(fundings.size, i => reply_for(page.items[i], fundings[i])),
-    next: page.next,
-  }
+  posts = with_fundings(office, edit tx, page.items)
+  Page { items: posts.map(post => post.reply()), next: page.next }
 }
 
 fn show_post(office: Office, edit tx: Tx, id: PostId) -> PostReply {
-  post = error.found(tx.find<PostRow>(access.posts(office), id))
-  reply_for(post, read_fundings(office, edit tx, [post])[0])
+  find(office, edit tx, id).reply()
 }
 
 // The changed post has to pass the checks that a new one does, so a new stipend comes with new
 // contributions.
 fn change_post(office: Office, edit tx: Tx, id: PostId, patch: Patch<PostDetails>) -> PostReply {
-  post = error.found(tx.find<PostRow>(access.posts(office), id))
-  details = patch.applied_to(PostDetails {
-    title: post.title,
-    holder: post.holder,
-    parish_id: post.parish_id,
-    house_id: post.house_id,
-    stipend: post.stipend,
-    contributions: read_fundings(office, edit tx, [post])[0].contributions(),
-  })
-
-  funding = checked_funding(office, edit tx, details)
+  post = find(office, edit tx, id)
+  details = patch.applied_to(post.details())
+  changed = StoredPost { row: details.row(id), funding: checked_funding(office, edit tx, details) }
   check_placement(office, edit tx, details, for_post: id)
-  changed = PostRow {
-    id,
-    title: details.title,
-    holder: details.holder,
-    parish_id: details.parish_id,
-    house_id: details.house_id,
-    stipend: funding.stipend,
-  }
 
-  tx.save(access.posts(office), post, changed)
-  replace_contributions(office, edit tx, Map.of_pairs([(id, funding.contributions())]))
-  reply_for(changed, funding)
+  tx.save(access.posts(office), post.row, changed.row)
+  replace_contributions(office, edit tx, Map.of_pairs([(id, changed.funding.contributions())]))
+  changed.reply()
 }
 
 // Its contributions go with it.
@@ -180,10 +178,35 @@ fn check_placement(office: Office, edit tx: Tx, details: PostDetails, for_post: 
   }
 }
 
-// ## Stored contributions
+// ## Reading and saving
 
-// Returns the funding of each post, in the same order.
-pub fn read_fundings(office: Office, edit tx: Tx, posts: [PostRow]) -> List<Funding> {
+data ContributionRow is Row { post_id: PostId, contribution: Contribution }
+
+fn find(office: Office, edit tx: Tx, id: PostId) -> StoredPost {
+  found = error.found(tx.find<PostRow>(access.posts(office), id))
+  with_fundings(office, edit tx, [found])[0]
+}
+
+// In order of id.
+pub fn read_all(office: Office, edit tx: Tx) -> List<StoredPost> {
+  rows = tx.all<PostRow>("select * from {access.posts(office)} order by id")
+  with_fundings(office, edit tx, rows)
+}
+
+// Returns the posts that these parishes have or fund, in order of id.
+pub fn read_concerning(office: Office, edit tx: Tx, ids: [ParishId]) -> List<StoredPost> {
+  rows = tx.all<PostRow>("""
+    select * from {access.posts(office)}
+    where id in (
+      select id from {access.posts(office)} where parish_id = any({ids})
+      union select post_id from {access.contributions(office)} where parish_id = any({ids}))
+    order by id
+    """)
+
+  with_fundings(office, edit tx, rows)
+}
+
+fn with_fundings(office: Office, edit tx: Tx, take posts: List<PostRow>) -> List<StoredPost> {
   rows = tx.all<ContributionRow>("""
     select * from {access.contributions(office)} where post_id = any({posts.map(post => post.id)})
     """)
@@ -193,11 +216,25 @@ pub fn read_fundings(office: Office, edit tx: Tx, posts: [PostRow]) -> List<Fund
     by_post.get_or_insert(each.post_id, []).push(each.contribution)
   }
 
-  posts.map(post => {
-    Funding.of(post.stipend, by_post.get(post.id) else []) catch _ {
+  var stored = List<StoredPost>()
+  for post in take posts {
+    funding = Funding.of(post.stipend, by_post.get(post.id) else []) catch _ {
       panic("the database keeps a post's contributions equal to its stipend")
     }
-  })
+
+    stored.push(StoredPost { row: post, funding })
+  }
+
+  stored
+}
+
+pub fn save_fundings(office: Office, edit tx: Tx, fundings: [(PostId, Funding)]) {
+  for (id, funding) in fundings {
+    tx.must_change("update {access.posts(office)} set stipend = {funding.stipend} where id = {id}")
+  }
+
+  by_post = Map.of(fundings, ((id, funding)) => (id, funding.contributions()))
+  replace_contributions(office, edit tx, by_post)
 }
 
 pub fn replace_contributions(

@@ -7,7 +7,7 @@ import ./houses { House }
 import ./ledger { Entry }
 import ./parishes
 import ./plan { Holdings, Plan, Post }
-import ./posts { PostRow }
+import ./posts { StoredPost }
 import ./transfer
 
 // Returns what the draft would do to the diocese as it is now.
@@ -20,28 +20,18 @@ pub fn plan_for(office: Office, edit tx: Tx, draft: Draft) -> Plan {
   houses = tx.all<House>("""
     select * from {access.houses(office)} where parish_id = any({draft.predecessors}) order by id
     """)
-  posts = posts_of(office, edit tx, draft.predecessors)
+  concerned = posts.read_concerning(office, edit tx, draft.predecessors).map(for_planning)
   balances = ledger.balances_of(office, edit tx, draft.predecessors)
-  Plan.of(draft, Holdings { active_parishes, churches, houses, posts, balances })
+  Plan.of(draft, Holdings { active_parishes, churches, houses, posts: concerned, balances })
 }
 
-// Returns the posts that these parishes have or fund.
-fn posts_of(office: Office, edit tx: Tx, ids: [ParishId]) -> List<Post> {
-  rows = tx.all<PostRow>("""
-    select * from {access.posts(office)}
-    where id in (
-      select id from {access.posts(office)} where parish_id = any({ids})
-      union select post_id from {access.contributions(office)} where parish_id = any({ids}))
-    order by id
-    """)
-
-  fundings = posts.read_fundings(office, edit tx, rows)
-  List.filled_by(rows.size, i => Post {
-    id: rows[i].id,
-    is_occupied: rows[i].holder is not none,
-    placement: rows[i].placement(),
-    funding: fundings[i],
-  })
+fn for_planning(post: StoredPost) -> Post {
+  Post {
+    id: post.row.id,
+    is_occupied: post.row.holder is not none,
+    placement: post.row.placement(),
+    funding: post.funding,
+  }
 }
 
 // The plan has to be from this same transaction, so that nothing has changed since it was made.

@@ -4,9 +4,9 @@ import json { Json }
 import server/db { Tx }
 import server/http
 import server/verbs { Verbs }
-import ./access { Credential, Office, PostId }
-import ./funding { Contribution, Money, Percent }
-import ./posts { PostRow }
+import ./access { Credential, Office }
+import ./funding { Money, Percent }
+import ./posts
 import ./turns
 
 pub fn add_routes(edit router: http.Router<Credential>) {
@@ -24,24 +24,16 @@ fn raise_stipends(office: Office, edit tx: Tx, rise: Rise) -> Totals {
     fail error.conflict("that's more than 10 percent, so confirm it", "confirm_needed")
   }
 
-  rows = tx.all<PostRow>("select * from {access.posts(office)} order by id")
-  before = posts.read_fundings(office, edit tx, rows)
-  after = before.map(each => {
-    each.raised(rise.percent)
+  all_posts = posts.read_all(office, edit tx)
+  raised = all_posts.map(post => {
+    funding = post.funding.raised(rise.percent)
       else fail error.conflict("a stipend would pass the limit on an amount", "stipend_too_large")
+    (post.row.id, funding)
   })
 
-  var contributions = Map<PostId, List<Contribution>>()
-  for i, post in rows {
-    tx.must_change(
-      "update {access.posts(office)} set stipend = {after[i].stipend} where id = {post.id}"
-    )
-    contributions[post.id] = after[i].contributions()
-  }
-
-  posts.replace_contributions(office, edit tx, contributions)
+  posts.save_fundings(office, edit tx, raised)
   Totals {
-    before: before.sum(each => Money(each.stipend)),
-    after: after.sum(each => Money(each.stipend)),
+    before: all_posts.sum(post => Money(post.funding.stipend)),
+    after: raised.sum(((_, funding)) => Money(funding.stipend)),
   }
 }
