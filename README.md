@@ -93,7 +93,7 @@ A dissolved parish has a **sole heir** if its churches all go to one successor, 
 
 **Proved of a post's rise:** the new stipend is the exact figure to the nearest cent, with half a cent rounded up, and it's refused exactly when that would pass the limit on an amount. The post has the same funders, whose contributions add up to the new stipend. Each is less than a cent from its own exact figure, and none goes down. Which funders round up, the totals, and that the route saves this for every post and changes nothing else, are only tested.
 
-**Proved of every plan,** whatever the draft. These rules cover the parishes, churches, houses, posts and balances that the planner is shown. That it's shown the right ones, and that an enactment saves what the plan says, are only tested. The claims are on `Plan.of` in src/plan.stet, and src/rules.stet defines their terms.
+**Proved of every plan,** whatever the draft. These rules cover the parishes, churches, houses, posts and balances that the planner is shown. That it's shown the right ones, and that an enactment saves what the plan says, are only tested. The claims are on `plan_of` in src/planner.stet, and src/rules.stet defines their terms.
 - Each post's contributions are still positive and add up to its stipend, with no parish twice.
 - A funder's share of a stipend is divided among the parishes that end up with its churches, by those churches' weights. Each part is rounded down or up to the cent. If there's no weight to divide by, the funder's sole heir takes the share whole. Without a sole heir, the funder keeps it.
 - A parish that the scheme doesn't name has exactly the same yearly contributions, provided that the planner is shown none of its churches. Its monthly charges can still change by a cent a post.

@@ -3,10 +3,12 @@ import server/db { Tx }
 import ./access { Office, ParishId, SchemeId }
 import ./churches { Church }
 import ./draft { Draft }
+import ./holdings { Holdings, Post }
 import ./houses { House }
 import ./ledger { Entry }
 import ./parishes
-import ./plan { Holdings, Plan, Post }
+import ./plan { Plan }
+import ./planner
 import ./posts { StoredPost }
 import ./transfer
 
@@ -22,7 +24,7 @@ pub fn plan_for(office: Office, edit tx: Tx, draft: Draft) -> Plan {
     """)
   concerned = posts.read_concerning(office, edit tx, draft.predecessors).map(for_planning)
   balances = ledger.balances_of(office, edit tx, draft.predecessors)
-  Plan.of(draft, Holdings { active_parishes, churches, houses, posts: concerned, balances })
+  planner.plan_of(draft, Holdings { active_parishes, churches, houses, posts: concerned, balances })
 }
 
 fn for_planning(post: StoredPost) -> Post {

@@ -1,5 +1,5 @@
-// What a draft means, in the terms that the claims on `Plan.of` use. None of this runs, and it
-// mustn't call the planning code, or one slip would change both.
+// What a draft means, in the terms that the claims on `planner.plan_of` use. None of this runs, and
+// it mustn't call the planning code, or one slip would change both.
 part proofs/rules
 
 import ./access { ChurchId, HouseId, ParishId, PostId }
@@ -7,7 +7,8 @@ import ./churches { Church }
 import ./division { Portion }
 import ./draft { Draft, Successor }
 import ./funding { Contribution, Funding, Money }
-import ./plan { Holdings, Obstacle, Post }
+import ./holdings { Holdings, Post }
+import ./plan { Obstacle }
 import ./transfer { Transfer }
 
 // ## Where things go

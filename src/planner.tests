@@ -1,4 +1,10 @@
+import ./access { ChurchId, HouseId, PostId }
+import ./churches { Church }
 import ./draft { Successor }
+import ./funding { Contribution, Funding }
+import ./holdings { Post }
+import ./houses { House }
+import ./plan { Standing }
 
 const ashby = ParishId(1)
 const east = ParishId(2)
@@ -36,12 +42,12 @@ fn division(house_to: ParishId?, post_to: ParishId?) -> Draft {
   Draft { predecessors: [ashby], successors }
 }
 
-fn obstacles(draft: Draft, holdings: Holdings) -> List<Text> {
-  Plan.of(draft, holdings).obstacles.map(each => "{each.kind.name} {each.id}")
+fn obstacle_names(draft: Draft, holdings: Holdings) -> List<Text> {
+  plan_of(draft, holdings).obstacles.map(each => "{each.kind.name} {each.id}")
 }
 
 test "a division shares out the funding, and a post keeps a house that goes with it" {
-  plan = Plan.of(division(house_to: west, post_to: west), holdings(is_occupied: true))
+  plan = plan_of(division(house_to: west, post_to: west), holdings(is_occupied: true))
   expect plan.obstacles.is_empty() and plan.dissolved == [ashby] and plan.posts[0].flags.is_empty()
   expect plan.posts[0].after == Standing {
     parish_id: west,
@@ -54,19 +60,19 @@ test "a division shares out the funding, and a post keeps a house that goes with
 }
 
 test "a post that's parted from its house is flagged, and so is a vacant one with no successor" {
-  parted = Plan.of(division(house_to: east, post_to: west), holdings(is_occupied: true))
+  parted = plan_of(division(house_to: east, post_to: west), holdings(is_occupied: true))
   expect parted.obstacles.is_empty() and parted.posts[0].flags == [:no_house]
 
-  left = Plan.of(division(house_to: east, post_to: none), holdings(is_occupied: false))
+  left = plan_of(division(house_to: east, post_to: none), holdings(is_occupied: false))
   expect left.obstacles.is_empty() and left.posts[0].flags == [:no_parish, :no_house]
 }
 
 test "a priest, a house, a church or a share with nowhere to go is an obstacle" {
-  expect obstacles(division(east, none), holdings(true)) == ["post_without_successor 8"]
-  expect obstacles(division(none, east), holdings(false)) == ["house_without_successor 7"]
-  expect obstacles(division(east, east), holdings(true, [1, 1, 1]))
+  expect obstacle_names(division(east, none), holdings(true)) == ["post_without_successor 8"]
+  expect obstacle_names(division(none, east), holdings(false)) == ["house_without_successor 7"]
+  expect obstacle_names(division(east, east), holdings(true, [1, 1, 1]))
     == ["church_without_successor 2"]
-  expect obstacles(division(east, east), holdings(true, [0, 0])) == ["parish_without_weight 1"]
+  expect obstacle_names(division(east, east), holdings(true, [0, 0])) == ["parish_without_weight 1"]
 }
 
 test "a scheme can't assign what isn't its predecessors', or use a parish that isn't active" {
@@ -79,7 +85,7 @@ test "a scheme can't assign what isn't its predecessors', or use a parish that i
     balances: Map(),
   }
 
-  expect obstacles(draft, only_funded) == [
+  expect obstacle_names(draft, only_funded) == [
     "parish_not_active 4",
     "parish_not_active 3",
     "church_not_in_scheme 0",
