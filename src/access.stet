@@ -12,7 +12,7 @@ import server/http
 import server/row_ids { Id }
 import server/tables
 import server/verbs
-import ./funding { Amount }
+import ./money { Amount }
 import ./turns
 
 // ## Callers

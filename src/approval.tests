@@ -1,13 +1,13 @@
 import json
 import sql
 import server/scenarios { kill, start }
+import ./money { Money }
 import ./scenes {
   TestPost, TestSuccessor, approval_body, ashby, balances, colby, divide_ashby, divided, east,
   enact_with, entries_of, fingerprint_of, funders_at, funders_of, house_the_vicar, new_church,
   new_clerk, new_house, new_post, new_scheme, office, outcome, scheme_body, set_up_diocese, st_john,
   st_mary, to_east, to_west, undivided, vicar, west, with_old_rows, with_rows, with_server,
 }
-import ./funding { Money }
 
 with scenarios
 

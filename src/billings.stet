@@ -9,8 +9,8 @@ import server/verbs { Verbs }
 import ./access { Credential, Office, ParishId }
 import ./charges { Charge }
 import ./fields { Month, Paging }
-import ./funding { Money }
 import ./ledger { Entry }
+import ./money { Money }
 import ./posts { StoredPost }
 import ./turns
 

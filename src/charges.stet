@@ -1,7 +1,8 @@
 // What one month costs each of a post's funders. Nothing here touches the database.
 import time
 import ./access { ParishId }
-import ./funding { Funding, Money }
+import ./funding { Funding }
+import ./money { Money }
 
 pub data Charge { parish_id: ParishId, amount: Money }
 

@@ -1,4 +1,5 @@
-import ./funding { Amount, Contribution }
+import ./funding { Contribution }
+import ./money { Amount }
 
 fn funded_by(shares: [(Int, Amount)]) -> Funding {
   contributions =

@@ -1,6 +1,7 @@
 // How one parish's share of a stipend, or its balance, is divided among its successors.
 import ./access { ParishId }
-import ./funding { Amount, Contribution, Money }
+import ./funding { Contribution }
+import ./money { Amount, Money }
 import ./transfer { Transfer }
 
 // A successor, with the total weight of the churches that it takes from the parish.

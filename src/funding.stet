@@ -3,11 +3,7 @@ import json { Json }
 import sql { Row }
 import ./access { ParishId }
 import ./division { Division, Portion }
-
-pub type Money = Decimal(2)
-
-// An unpaid post has a stipend of 0, and no funders.
-pub type Amount = Money where 0 <= it <= 10_000_000_000
+import ./money { Amount, Money, max_amount }
 
 pub type Percent = Decimal(2) where 0.01 <= it <= 100
 
@@ -226,7 +222,7 @@ pub fn Funding.raised(self, percent: Percent) -> Funding? {
   }
 
   // It's only refused if even the largest amount would be half a cent short.
-  claim (result is none) == (excess(@stipend.units, 1_000_000_000_000, percent) <= -5_000)
+  claim (result is none) == (excess(@stipend.units, max_amount.units, percent) <= -5_000)
 
   // Every funder bears the same rise, to less than a cent.
   claim if result is some(after) {

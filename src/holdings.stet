@@ -1,8 +1,9 @@
 // What the planner is shown of the diocese.
 import ./access { ParishId, PostId }
 import ./churches { Church }
-import ./funding { Funding, Money }
+import ./funding { Funding }
 import ./houses { House }
+import ./money { Money }
 import ./placement { Placement }
 
 pub data Post { id: PostId, is_occupied: Bool, placement: Placement, funding: Funding }

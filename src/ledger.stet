@@ -4,7 +4,7 @@ import sql { Row }
 import server/db { Tx }
 import ./access { Office, ParishId, PostId, SchemeId }
 import ./fields { Month }
-import ./funding { Money }
+import ./money { Money }
 
 pub type Kind = charge | payment | transfer
 pub Kind is Json

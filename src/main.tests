@@ -1,13 +1,13 @@
 // What happens when requests overlap, or something fails partway.
 import tasks
 import server/scenarios
+import ./money { Money }
 import ./scenes {
   TestPost, TestSuccessor, approval_body, ashby, balances, colby, divide_ashby, divided, east,
   enact_scheme, enact_with, fingerprint_of, funders_of, house_the_vicar, new_church, new_parish,
   new_post, new_scheme, office, outcome, overlap, pay, scheme_body, set_up_diocese, st_john,
   st_mary, to_east, to_west, undivided, vicar, west, with_server,
 }
-import ./funding { Money }
 
 with scenarios
 

@@ -3,7 +3,8 @@
 import json
 import random
 import server/scenarios { Reply, TestClient }
-import ./funding { Money, Percent }
+import ./funding { Percent }
+import ./money { Money }
 import ./plan { ObstacleKind }
 import ./scenes {
   TestPost, TestSuccessor, balances, bill, enact_with, entries_in, money_at, new_church, new_house,

@@ -9,7 +9,7 @@ import server/row
 import server/verbs { Verbs }
 import ./access { Credential, Obligation, Office, ParishId, Parishes, Treasurer }
 import ./fields { Paging }
-import ./funding { Money }
+import ./money { Money }
 import ./parishes { Parish }
 
 pub fn add_routes(edit router: http.Router<Credential>) {

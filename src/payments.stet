@@ -7,17 +7,18 @@ import server/row_ids
 import server/verbs { Verbs }
 import ./access { Credential, ParishId, SharedTurn }
 import ./fields { Name }
-import ./funding { Money }
 import ./ledger { Entry }
+import ./money { Money, max_amount }
 import ./parishes { Parish }
 
 pub fn add_routes(edit router: http.Router<Credential>) {
   router.change("POST /parishes/:id/payments", add_payment)
 }
 
-// A negative one is a refund or a correction.
+// A negative one is a refund or a correction. A message can't name a constant, so a test checks
+// that this one has `max_amount`.
 type Paid = Money
-  where it != 0 and -10_000_000_000 <= it <= 10_000_000_000,
+  where it != 0 and -max_amount <= it <= max_amount,
     "must be -10,000,000,000 to 10,000,000,000, and not 0"
 
 data NewPayment is Json { amount: Paid, reference: Name }

@@ -40,6 +40,14 @@ test "a payment's size and reference are limited, but a balance isn't" {
   })
 }
 
+test "a payment that's too large is told the limit on an amount" {
+  with_server(() => {
+    limit = max_amount.text().without_trailing_zeros().with_commas()
+    refused = pay(new_parish("Ashby"), max_amount + 0.01)
+    expect refused.text_at("error") == "amount: must be -{limit} to {limit}, and not 0"
+  })
+}
+
 test "only an active parish can pay" {
   with_server(() => {
     ashby = new_parish("Ashby")

@@ -3,7 +3,8 @@
 // they were.
 import json { Json }
 import ./access { ChurchId, HouseId, ParishId, PostId }
-import ./funding { Amount, Contribution }
+import ./funding { Contribution }
+import ./money { Amount }
 import ./placement { Flag }
 import ./transfer { Transfer }
 

@@ -8,8 +8,9 @@ import server/row
 import server/verbs { Verbs }
 import ./access { Credential, HouseId, Office, ParishId, PostId }
 import ./fields { Name, Paging }
-import ./funding { Amount, Contribution, Funding }
+import ./funding { Contribution, Funding }
 import ./houses { House }
+import ./money { Amount }
 import ./parishes
 import ./placement { Flag, Placement }
 

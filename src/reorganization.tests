@@ -1,5 +1,5 @@
 import server/scenarios
-import ./funding { Money }
+import ./money { Money }
 import ./scenes {
   TestPost, TestSuccessor, enact_scheme, funders_of, new_church, new_house, new_parish, new_post,
   new_scheme, new_treasurer, obstacles_of, office, scheme_body, set_up_diocese, st_john, st_mary,

@@ -5,7 +5,8 @@ import server/db { Tx }
 import server/http
 import server/verbs { Verbs }
 import ./access { Credential, Office }
-import ./funding { Money, Percent }
+import ./funding { Percent }
+import ./money { Money }
 import ./posts
 import ./turns
 

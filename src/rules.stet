@@ -6,8 +6,9 @@ import ./access { ChurchId, HouseId, ParishId, PostId }
 import ./churches { Church }
 import ./division { Portion }
 import ./draft { Draft, Successor }
-import ./funding { Contribution, Funding, Money }
+import ./funding { Contribution, Funding }
 import ./holdings { Holdings, Post }
+import ./money { Money }
 import ./plan { Obstacle }
 import ./transfer { Transfer }
 

@@ -8,8 +8,9 @@ import server/db { Schema }
 import server/scenarios { Reply, TestClient, as_user, checkpoint, move_clock, set_peer, wait }
 import server/test_db
 import ./database
-import ./funding { Money, Percent }
+import ./funding { Percent }
 import ./main
+import ./money { Money }
 
 const admin_token: Str = "the-admin-token-for-tests"
 

@@ -9,8 +9,8 @@ import server/row
 import server/verbs { Verbs }
 import ./access { Credential, Entries, Office, ParishId, Treasurer }
 import ./fields { Paging }
-import ./funding { Money }
 import ./ledger { Entry }
+import ./money { Money }
 import ./parishes { Parish }
 
 pub fn add_routes(edit router: http.Router<Credential>) {

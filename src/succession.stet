@@ -3,7 +3,8 @@ import ./access { ChurchId, HouseId, ParishId, PostId }
 import ./churches { Church }
 import ./division { Division, Heir }
 import ./draft { Draft }
-import ./funding { Money }
+import ./funding
+import ./money { Money }
 import ./rules
 import ./transfer { Transfer }
 

@@ -1,7 +1,7 @@
 // How a scheme passes a dissolved parish's balance on. Nothing here touches the database.
 import json { Json }
 import ./access { ParishId }
-import ./funding { Money }
+import ./money { Money }
 import ./rules
 
 // The amount is negative if it's part of a credit.
