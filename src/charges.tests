@@ -1,14 +1,9 @@
-import ./funding { Contribution }
 import ./money { Amount }
-
-fn funded_by(shares: [(Int, Amount)]) -> Funding {
-  contributions =
-    shares.map(((parish, amount)) => Contribution { parish_id: ParishId(parish), amount })
-  Funding.of(contributions.sum(each => Money(each.amount)), contributions)
-}
+import ./sample_fundings { funding_of, pays }
 
 fn charged(shares: [(Int, Amount)], month: time.Month) -> List<(Int, Money)> {
-  for_month(funded_by(shares), month).map(charge => (charge.parish_id.value, charge.amount))
+  post = funding_of(shares.map(((parish, amount)) => pays(parish, amount)))
+  for_month(post, month).map(charge => (charge.parish_id.value, charge.amount))
 }
 
 test "the funder with the lowest id has its odd cents from January, and the next goes on from there" {

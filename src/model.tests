@@ -3,9 +3,9 @@
 import json
 import random
 import server/scenarios { Reply, TestClient }
-import ./funding { Percent }
 import ./money { Money }
 import ./plan { ObstacleKind }
+import ./raising { Percent }
 import ./scenes {
   TestPost, TestSuccessor, balances, bill, enact_with, entries_in, money_at, new_church, new_house,
   new_parish, new_post, new_scheme, new_treasurer, obstacles_in, office, outcome, pay, raise_by,

@@ -6,6 +6,7 @@ import ./funding { Funding }
 import ./holdings { Post }
 import ./placement { Placement }
 import ./plan { PostChange, Standing }
+import ./redistribution { redistributed }
 import ./rules
 import ./succession { Succession }
 
@@ -48,7 +49,7 @@ pub fn change_of(succession: Succession, post: Post) -> PostChange {
     occupied: post.is_occupied,
     stipend: post.funding.stipend,
     before: standing(post.placement, post.funding),
-    after: standing(placement, post.funding.redistributed(succession.divisions)),
+    after: standing(placement, redistributed(post.funding, succession.divisions)),
     flags: placement.flags(),
   }
 }

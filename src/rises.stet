@@ -5,9 +5,9 @@ import server/db { Tx }
 import server/http
 import server/verbs { Verbs }
 import ./access { Credential, Office }
-import ./funding { Percent }
 import ./money { Money }
 import ./posts
+import ./raising { Percent }
 import ./turns
 
 pub fn add_routes(edit router: http.Router<Credential>) {
@@ -27,7 +27,7 @@ fn raise_stipends(office: Office, edit tx: Tx, rise: Rise) -> Totals {
 
   all_posts = posts.read_all(office, edit tx)
   raised = all_posts.map(post => {
-    funding = post.funding.raised(rise.percent)
+    funding = raising.raised(post.funding, rise.percent)
       else fail error.conflict("a stipend would pass the limit on an amount", "stipend_too_large")
     (post.row.id, funding)
   })

@@ -8,9 +8,9 @@ import server/db { Schema }
 import server/scenarios { Reply, TestClient, as_user, checkpoint, move_clock, set_peer, wait }
 import server/test_db
 import ./database
-import ./funding { Percent }
 import ./main
 import ./money { Money }
+import ./raising { Percent }
 
 const admin_token: Str = "the-admin-token-for-tests"
 

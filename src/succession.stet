@@ -3,8 +3,8 @@ import ./access { ChurchId, HouseId, ParishId, PostId }
 import ./churches { Church }
 import ./division { Division, Heir }
 import ./draft { Draft }
-import ./funding
 import ./money { Money }
+import ./redistribution
 import ./rules
 import ./transfer { Transfer }
 
@@ -156,7 +156,7 @@ pub type Succession {
 
   claim every funder: ParishId {
     every parish: ParishId {
-      funding.portion_in(@divisions, funder, parish)
+      redistribution.portion_in(@divisions, funder, parish)
         == rules.portion(@terms.draft, @churches, funder, parish)
     }
   }
@@ -197,7 +197,7 @@ pub fn Succession.of(take terms: Terms, churches: [Church]) -> Succession {
         not divisions.has(funder)
       } else {
         every each: ParishId {
-          funding.portion_in(divisions, funder, each)
+          redistribution.portion_in(divisions, funder, each)
             == rules.portion(terms.draft, churches, funder, each)
         }
       }
@@ -264,7 +264,7 @@ pub fn Succession.transfers(self, balances: Map<ParishId, Money>) -> List<Transf
     invariant every from: ParishId {
       every to: ParishId {
         if not _rest.has(from) and @terms.dissolves(from) and @divisions.has(from) {
-          funding.portion_in(@divisions, from, to)
+          redistribution.portion_in(@divisions, from, to)
             .is_near(transfer.moved(transfers, from, to), rules.balance_of(balances, from))
         } else {
           transfer.moved(transfers, from, to) == 0
@@ -305,7 +305,7 @@ proof fn has_division_unless_it_keeps_its_shares(succession: Succession, parish:
 
   // A dissolved parish inherits nothing, so look at the portion of its share that it's left with.
   if rules.dissolves(draft, parish) {
-    prove funding.portion_in(succession.divisions, parish, parish)
+    prove redistribution.portion_in(succession.divisions, parish, parish)
       == rules.portion(draft, succession.churches, parish, parish)
     prove rules.weight_taken(draft, rules.churches_of(succession.churches, parish), parish) == 0
   }
