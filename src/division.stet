@@ -18,18 +18,18 @@ pub spec fn Portion.kept(is_kept: Bool) -> Portion {
   Portion { part: if is_kept { 1 } else { 0 }, whole: 1 }
 }
 
+// `cents` may be negative in these three.
 pub spec fn Portion.rounded_down(self, cents: Int) -> Int {
-  if @whole <= 0 { 0 } else { cents * @part / @whole }
+  if @whole <= 0 { 0 } else { (cents * @part).floor_div(@whole) }
 }
 
 pub spec fn Portion.rounded_up(self, cents: Int) -> Int {
-  if @whole <= 0 { 0 } else { (cents * @part + @whole - 1) / @whole }
+  if @whole <= 0 { 0 } else { (cents * @part + @whole - 1).floor_div(@whole) }
 }
 
-// Whether `part` is less than a cent away from this portion of `cents`, which may be negative.
+// Whether `part` is this portion of `cents`, rounded down or up to the cent.
 pub spec fn Portion.is_near(self, part: Int, cents: Int) -> Bool {
-  opaque
-  -@whole < part * @whole - cents * @part < @whole
+  @whole > 0 and @rounded_down(cents) <= part <= @rounded_up(cents)
 }
 
 pub spec fn weight_of(heirs: [Heir], parish: ParishId) -> Int {
@@ -55,23 +55,21 @@ pub fn Division.among(take heirs: List<Heir>) -> Division? {
 pub fn Division.split(self, amount: Amount) -> List<Contribution> {
   claim result.sum(part => part.amount.units) == amount.units
   claim result.size == @heirs.size
-
-  // Each part is less than a cent away from the heir's exact proportion.
-  spec whole = @heirs.sum(heir => heir.weight)
-  claim every i, heir in @heirs {
-    result[i].parish_id == heir.parish_id
-      and -whole < result[i].amount.units * whole - amount.units * heir.weight < whole
-  }
-
+  claim every i, heir in @heirs { result[i].parish_id == heir.parish_id }
   claim every parish: ParishId {
-    @portion(parish).rounded_down(amount.units)
-      <= funding.paid_by(result, parish)
-      <= @portion(parish).rounded_up(amount.units)
+    @portion(parish).is_near(funding.paid_by(result, parish), amount.units)
   } by {
-    parts_are_rounded(self, amount.units, result, parish)
+    parts_are_near(
+      self,
+      amount.units,
+      result,
+      part => part.parish_id,
+      part => part.amount.units,
+      parish,
+    )
   }
 
-  parts = @parts_of(amount)
+  parts = @amounts_by_weight(amount)
   List.filled_by(parts.size, i => Contribution { parish_id: @heirs[i].parish_id, amount: parts[i] })
 }
 
@@ -86,59 +84,46 @@ pub fn Division.pass_on(self, from: ParishId, balance: Money) -> List<Transfer> 
     @portion(to).is_near(transfer.taken_by(result, to), balance.units)
   }
 
-  parts = @parts_of(balance)
+  parts = @amounts_by_weight(balance)
   transfers =
     List.filled_by(parts.size, i => Transfer { from, to: @heirs[i].parish_id, amount: parts[i] })
   prove every to: ParishId {
     @portion(to).is_near(transfer.taken_by(transfers, to), balance.units)
   } by {
-    transfers_are_near(self, balance.units, transfers, to)
+    parts_are_near(self, balance.units, transfers, each => each.to, each => each.amount.units, to)
   }
 
   transfers.filter(each => each.amount != 0)
 }
 
-fn Division.parts_of(self, amount: Money) -> List<Money> {
+fn Division.amounts_by_weight(self, amount: Money) -> List<Money> {
   amount.split_by_weights(@heirs.map(heir => Int(heir.weight)))
     else panic("a division has some weight")
 }
 
-proof fn parts_are_rounded(
+// If each heir's part is less than a cent from its exact figure, any parish gets its portion,
+// rounded down or up.
+proof fn parts_are_near<Part>(
   division: Division,
   cents: Int,
-  parts: [Contribution],
+  parts: [Part],
+  taker_of: fn(Part) -> ParishId,
+  cents_of: fn(Part) -> Int,
   parish: ParishId,
 ) {
   spec whole = division.heirs.sum(heir => heir.weight)
+  spec taken = parts.sum(part => if taker_of(part) == parish { cents_of(part) } else { 0 })
 
-  require cents >= 0, parts.size == division.heirs.size
+  require parts.size == division.heirs.size
   require every i, heir in division.heirs {
-    parts[i].parish_id == heir.parish_id
-      and -whole < parts[i].amount.units * whole - cents * heir.weight < whole
+    taker_of(parts[i]) == heir.parish_id
+      and -whole < cents_of(parts[i]) * whole - cents * heir.weight < whole
   }
 
-  claim division.portion(parish).rounded_down(cents)
-    <= funding.paid_by(parts, parish)
-    <= division.portion(parish).rounded_up(cents)
+  claim division.portion(parish).is_near(taken, cents)
 
   if division.heirs.find_where(heir => heir.parish_id == parish) is some(at) {
     prove weight_of(division.heirs, parish) == division.heirs[at].weight
-    prove funding.paid_by(parts, parish) == parts[at].amount.units
-  }
-}
-
-proof fn transfers_are_near(division: Division, cents: Int, transfers: [Transfer], to: ParishId) {
-  spec whole = division.heirs.sum(heir => heir.weight)
-
-  require transfers.size == division.heirs.size
-  require every i, heir in division.heirs {
-    transfers[i].to == heir.parish_id
-      and -whole < transfers[i].amount.units * whole - cents * heir.weight < whole
-  }
-
-  claim division.portion(to).is_near(transfer.taken_by(transfers, to), cents)
-
-  if division.heirs.find_where(heir => heir.parish_id == to) is some(at) {
-    prove transfer.taken_by(transfers, to) == transfers[at].amount.units
+    prove taken == cents_of(parts[at])
   }
 }

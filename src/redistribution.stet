@@ -92,9 +92,7 @@ fn passed_on(
   claim result.sum(part => part.amount.units) == share.units
   claim every part in result { inherits(divisions, funder, part.parish_id) }
   claim every parish: ParishId {
-    portion_in(divisions, funder, parish).rounded_down(share.units)
-      <= paid_by(result, parish)
-      <= portion_in(divisions, funder, parish).rounded_up(share.units)
+    portion_in(divisions, funder, parish).is_near(paid_by(result, parish), share.units)
   }
 
   division = divisions.get(funder) else return [Contribution { parish_id: funder, amount: share }]
