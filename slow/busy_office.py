@@ -6,51 +6,25 @@ It takes a few minutes, so `stet test --scripts` doesn't run it. After `stet bui
     DATA=$(mktemp -d) PORT=8090 PROGRAM=tmp/main sh kit/bin/with-database slow/busy_office.py
 """
 import collections
-import http.client
 import itertools
-import json
-import os
-import subprocess
+import pathlib
+import sys
 import threading
 import time
 from concurrent.futures import ThreadPoolExecutor
 
-TOKEN = "the-admin-token-for-this-script"
+sys.path.insert(0, str(pathlib.Path(__file__).resolve().parent.parent / "test"))
+import service
+
 PARISHES = 1000
 SHARED_POSTS = 100
-
-
-def send(method, path, body=None, token=TOKEN):
-    connection = http.client.HTTPConnection("127.0.0.1", int(os.environ["PORT"]), timeout=300)
-    headers = {"authorization": f"Bearer {token}", "content-type": "application/json"}
-    connection.request(method, path, None if body is None else json.dumps(body), headers)
-    response = connection.getresponse()
-    text = response.read()
-    connection.close()
-    return response.status, text
-
-
-def call(method, path, body=None):
-    status, text = send(method, path, body)
-    assert status in (200, 201), (method, path, status, text[:200])
-    return json.loads(text)
-
-
-def add(path, **fields):
-    return call("POST", path, fields)["id"]
+TIMEOUT = 300  # Any write may wait behind a long one.
+office = service.Client(timeout=TIMEOUT)
+call, add = office.call, office.add
 
 
 def new_clerk():
     return call("POST", f"/accounts/{add('/accounts', name='Clerk', role='office')}/token")["token"]
-
-
-def wait_for_server():
-    for _ in range(300):
-        try:
-            return send("GET", "/healthz")
-        except OSError:
-            time.sleep(0.1)
-    raise TimeoutError("the server didn't start")
 
 
 # Each parish, its church and its vicar's post have the same id.
@@ -83,20 +57,20 @@ def billing(months=itertools.count(1)):
 
 
 # Each of these is one clerk's work, outside any scheme. It returns the statuses that were wrong.
-def edit(number, token, done):
+def edit(number, clerk, done):
     wrong = []
     for turn in itertools.count():
-        status, _ = send("PATCH", f"/posts/{PARISHES - number}", {"holder": f"Priest {turn}"}, token)
+        status, _ = clerk.send("PATCH", f"/posts/{PARISHES - number}", {"holder": f"Priest {turn}"})
         wrong += [status] * (status != 200)
         if done.wait(1):
             return wrong
 
 
-def pay(number, token, done):
+def pay(number, clerk, done):
     wrong = []
     while not done.is_set():
         body = {"amount": 1, "reference": "Cheque"}
-        status, _ = send("POST", f"/parishes/{PARISHES - number}/payments", body, token)
+        status, _ = clerk.send("POST", f"/parishes/{PARISHES - number}/payments", body)
         wrong += [status] * (status != 201)
     return wrong
 
@@ -106,11 +80,12 @@ def time_among(request, work, tokens):
     path, body, expected = request()
     done = threading.Event()
     with ThreadPoolExecutor(max(len(tokens), 1)) as pool:
-        clerks = [pool.submit(work, number, token, done) for number, token in enumerate(tokens)]
+        clerks = [pool.submit(work, number, service.Client(token, TIMEOUT), done)
+                  for number, token in enumerate(tokens)]
         try:
             time.sleep(0.5)
             started = time.monotonic()
-            status, _ = send("POST", path, body)
+            status, _ = office.send("POST", path, body)
             took = time.monotonic() - started
         finally:
             done.set()
@@ -135,10 +110,5 @@ def run():
     assert failures == 0
 
 
-server = subprocess.Popen([os.environ["PROGRAM"]], env={**os.environ, "ADMIN_TOKEN": TOKEN})
-try:
-    wait_for_server()
+with service.running():
     run()
-finally:
-    server.terminate()
-    server.wait()

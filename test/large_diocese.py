@@ -1,33 +1,13 @@
 #!/usr/bin/env python3
 """Runs the built program on a diocese larger than any real one, reorganizes and bills it, and raises its stipends."""
-import http.client
-import json
-import os
-import subprocess
-import time
 from decimal import ROUND_HALF_UP, Decimal
 
-TOKEN = "the-admin-token-for-this-script"
+import service
+
 PARISHES = 1000
 CENT = Decimal("0.01")
-connection = http.client.HTTPConnection("127.0.0.1", int(os.environ["PORT"]), timeout=60)
-
-
-def call(method, path, body=None, expected=(200, 201)):
-    headers = {"authorization": f"Bearer {TOKEN}", "content-type": "application/json"}
-    sent = None if body is None else json.dumps(body, separators=(",", ":"))
-    started = time.monotonic()
-    connection.request(method, path, sent, headers)
-    response = connection.getresponse()
-    text = response.read()
-    if time.monotonic() - started > 0.2:
-        print(f"{method} {path}: {len(text)} bytes in {time.monotonic() - started:.1f} s")
-    assert response.status in expected, (method, path, response.status, text[:200])
-    return json.loads(text, parse_float=Decimal)
-
-
-def add(path, **fields):
-    return call("POST", path, fields)["id"]
+office = service.Client()
+call, add = office.call, office.add
 
 
 def add_post(parish, funders, house=None):
@@ -82,18 +62,6 @@ def check_balances(paid):
     assert sum(each["balance"] for each in every("/balances")) == billed - paid
 
 
-def wait_for_server():
-    for _ in range(300):
-        try:
-            connection.request("GET", "/healthz")
-            connection.getresponse().read()
-            return
-        except OSError:
-            connection.close()
-            time.sleep(0.1)
-    raise TimeoutError("the server didn't start")
-
-
 def reorganize():
     old = [add("/parishes", name="Old") for _ in range(PARISHES)]
     new = [add("/parishes", name="New") for _ in range(PARISHES // 2)]
@@ -140,10 +108,5 @@ def reorganize():
     assert [each["post_id"] for each in charges] == successors[0]["posts"]
 
 
-server = subprocess.Popen([os.environ["PROGRAM"]], env={**os.environ, "ADMIN_TOKEN": TOKEN})
-try:
-    wait_for_server()
+with service.running():
     reorganize()
-finally:
-    server.terminate()
-    server.wait()
