@@ -18,7 +18,8 @@ pub fn wrong_names(terms: Terms, holdings: Holdings) -> List<Obstacle> {
   houses = foreign_houses(terms, holdings).map(id => id.value)
   posts = foreign_posts(terms, holdings).map(id => id.value)
 
-  // An obstacle has only the id's number, so restate each of those functions' claims by number.
+  // An obstacle has only the id's number, so these restate those functions' claims by number. The
+  // prover needs no such help for posts.
   prove every id: Int {
     parishes.has(id) == rules.is_inactive(terms.draft, holdings, ParishId(id))
   }
@@ -29,10 +30,6 @@ pub fn wrong_names(terms: Terms, holdings: Holdings) -> List<Obstacle> {
 
   prove every id: Int {
     houses.has(id) == rules.is_foreign_house(terms.draft, holdings, HouseId(id))
-  }
-
-  prove every id: Int {
-    posts.has(id) == rules.is_foreign_post(terms.draft, holdings, PostId(id))
   }
 
   of_kind(:parish_not_active, parishes)
