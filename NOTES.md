@@ -41,9 +41,9 @@ Neither SPEC.md nor README.md gives these. The owner decided those in bold.
 - A post may have a stipend of 0 and no funders.
 
 ### Money
-- **A stipend is a yearly amount in the diocese's one currency.** A vacant post is billed and raised like any other.
+- **The diocese has one currency.** A vacant post is billed and raised like any other.
 - **No list of rises is kept.**
-- After the first, the month that's billed needn't be near the calendar's. 2999-12 is the last that can be billed. A wrong charge is put right by a payment.
+- After the first, the month that's billed needn't be near the calendar's. A wrong charge is put right by a payment.
 - Two payments may have the same reference, and both count. A payment may be more than is owed.
 
 ### Treasurers
@@ -51,7 +51,7 @@ Neither SPEC.md nor README.md gives these. The owner decided those in bold.
 - A treasurer isn't shown a post's stipend or holder. The stipend would give away what another funder pays. **It's no breach of privacy** that their parish's odd cents depend on a post's other funders, or that gaps in post ids show that other posts exist.
 
 ### Requests
-- A name has at most 200 characters, a weight is at most 1,000,000,000, an amount is at most 10,000,000,000 (but a balance, a transfer, a month's total or a rise's totals may be more), and a request's body is at most 64 KiB.
+- A name has at most 200 characters, a weight is at most 1,000,000,000, and a request's body is at most 64 KiB. The limit on an amount covers stipends, contributions and payments, but a balance, a transfer, a month's total or a rise's totals may be more.
 - An amount or a percentage may be sent in quotes, and has the same limits.
 - A request gives up after 3 minutes, and a plan, an enactment, a rise or a billing after 2. A wait for the writes ahead of it can count toward that.
 - Ending a token waits for the writes that are ahead of it. A read that's under way finishes.
